@@ -1,0 +1,125 @@
+// Parses a system file. README.md describes the format.
+import unicode
+import ./formula_syntax { Definition }
+import ./grammar { Class, Form, Grammar, Spelling, Word }
+import ./letters
+import ./reading { Reading, Selection, selections }
+import ./source { Line, Mistake }
+import ./usage { Meaning, Usage }
+
+// What has been defined above the current line.
+type Builder { classes: List<Class> = [], words: List<Word> = [] }
+
+fn split_equation(line: Line) -> (Str, Str) {
+  (left, some(right)) = line.text.cut('=') else fail line.mistake("expected WORD = VALUE")
+  (unicode.trim(left), right)
+}
+
+fn parse_definition(line: Line, slots: [Text]) -> Definition {
+  (_, text) = split_equation(line)
+  formula_syntax.parse(text, slots) catch malformed { fail line.mistake(malformed.message) }
+}
+
+// Spellings are joined to make phrases. These checks make sure that joining them can't change their
+// keys, or a generated phrase might not read back.
+fn check_edges(line: Line, text: Str) {
+  key = letters.key(text)
+  if key.is_empty() { fail line.mistake("a spelling is missing") }
+  if key.starts_with(" ") or key.ends_with(" ") {
+    fail line.mistake("\"{text}\" can't begin or end with a hyphen or a comma")
+  }
+}
+
+fn parse_spelling(line: Line, text: Str) -> Spelling {
+  if text.char_list().first() is some(letter) and letters.is_mark(letter) {
+    fail line.mistake("a spelling can't begin with a combining mark")
+  }
+
+  Spelling(text)
+}
+
+fn Builder.senses_of(self, line: Line, name: Str) -> List<Frozen<Reading>> {
+  match @words.filter(word => word.spellings.any(spelling => spelling.key == name)) {
+    [word] => word.senses
+    [] => fail line.mistake("\"{name}\" isn't a slot or a word that's defined earlier")
+    else => fail line.mistake("\"{name}\" is defined more than once, so a formula can't name it")
+  }
+}
+
+fn Builder.unit_choices(self, line: Line, names: [Text]) -> List<Selection> {
+  selections(names.map(name => @senses_of(line, name)))
+}
+
+fn Builder.parse_senses(self, line: Line, name: Str) -> List<Frozen<Reading>> {
+  definition = parse_definition(line, [])
+  if not definition.conditions.is_empty() {
+    fail line.mistake("only a line with slots takes \"if\"")
+  }
+
+  is_open = definition.alternatives.size > 1
+  var senses = List<Frozen<Reading>>(), seen = Set<Usage>()
+  for formula in definition.alternatives {
+    for units in @unit_choices(line, definition.variables) {
+      value = formula.evaluate(units.values())
+      if value.is_negative() {
+        fail line.mistake("\"{name}\" would be {value}, which is below zero")
+      }
+
+      own = if is_open {
+        Usage.of(Meaning { line: line.number, word: name, value })
+      } else {
+        Usage()
+      }
+
+      assumed = units.usage.merge(own) else panic("a word's units come from earlier lines")
+      if not seen.add(assumed) { continue }
+      senses.push(Frozen.of(Reading {
+        text: name,
+        amount: value,
+        formula: Frozen.of(formula),
+        units: units.readings,
+        usage: assumed,
+      }))
+    }
+  }
+
+  senses
+}
+
+fn Builder.parse_word(edit self, line: Line) -> Word {
+  var spellings = List<Spelling>()
+  for text in split_equation(line).0.split('|').map(each => unicode.trim(each)) {
+    check_edges(line, text)
+    spelling = parse_spelling(line, text)
+    if spellings.all(other => other.key != spelling.key) { spellings.push(spelling) }
+  }
+
+  senses = @parse_senses(line, spellings[0].text)
+  word = Word { spellings, senses }
+  @words.push(word)
+  word
+}
+
+fn Builder.parse_form(edit self, line: Line) -> Form { :word(@parse_word(line)) }
+
+fn Builder.find_class(self, name: Str) -> Size? { @classes.find_where(class => class.name == name) }
+
+fn Builder.add_class(edit self, section: source.Section) {
+  name = letters.key(section.name)
+  if @find_class(name) is not none { fail section.heading.mistake("[{name}] is defined twice") }
+  if section.lines.is_empty() { fail section.heading.mistake("[{name}] is empty") }
+  var forms = List<Form>()
+  for line in section.lines { forms.push(@parse_form(line)) }
+  @classes.push(Class { name, forms })
+}
+
+pub fn parse(file_name: Str, contents: Str) -> Grammar {
+  outline = source.outline(file_name, contents)
+  if outline.preamble is [line, ..] { fail line.mistake("expected a heading such as [digit]") }
+  var builder = Builder {}
+  for section in outline.sections { builder.add_class(section) }
+  start = builder.find_class("number")
+    else fail Mistake { place: file_name, message: "there's no [number] class for whole phrases" }
+
+  Grammar { classes: builder.classes, start }
+}

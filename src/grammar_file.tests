@@ -1,0 +1,43 @@
+// Lists the senses of the last word in a [number] class that has these lines.
+fn last_senses(lines: Str) -> List<Text> {
+  parsed = parse("f", "[number]\n{lines}")
+  some(:word(word)) = parsed.classes[0].forms.last() else panic("the last line is a word")
+  word.senses.map(sense => "{sense.amount} ({sense.usage})")
+}
+
+fn complaint(contents: Str) -> Text {
+  _ = parse("f", contents) catch mistake { return "{mistake.place}: {mistake.message}" }
+  "accepted"
+}
+
+expect last_senses("dozen | dozens = 12\ngross = 12 dozens\ngreat gross = 12 gross") == ["1728 ()"]
+expect last_senses("score = 20\nhundred = 100 or 5 score") == ["100 (hundred = 100)"]
+
+test "a unit follows the meaning of the word that it's built on" {
+  units = "hundred = 100 or 120\nthousand = 10 hundred"
+  expect last_senses(units) == ["1000 (hundred = 100)", "1200 (hundred = 120)"]
+  expect last_senses("{units}\nload = thousand + hundred")
+    == ["1100 (hundred = 100)", "1320 (hundred = 120)"]
+}
+
+test "mistakes in headings" {
+  expect complaint("") == "f: there's no [number] class for whole phrases"
+  expect complaint("one = 1") == "f:1: expected a heading such as [digit]"
+  expect complaint("[number]") == "f:1: [number] is empty"
+  expect complaint("[a]\none = 1\n[A]\ntwo = 2") == "f:3: [a] is defined twice"
+}
+
+test "mistakes in words" {
+  (lines, expected) = each(
+    ("one", "f:2: expected WORD = VALUE"),
+    ("one | = 1", "f:2: a spelling is missing"),
+    ("-teen = 10", `f:2: "-teen" can't begin or end with a hyphen or a comma`),
+    ("\u{301}a = 1", "f:2: a spelling can't begin with a combining mark"),
+    ("one = 1 +", "f:2: expected a number or a name at the end"),
+    ("one = 1 if 1 < 2", `f:2: only a line with slots takes "if"`),
+    ("debt = 1 - 2", `f:2: "debt" would be -1, which is below zero`),
+    ("gross = 12 gross", `f:2: "gross" isn't a slot or a word that's defined earlier`),
+    ("a = 1\na = 2\nb = a", `f:4: "a" is defined more than once, so a formula can't name it`),
+  )
+  expect complaint("[number]\n{lines}") == expected
+}

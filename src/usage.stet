@@ -1,0 +1,41 @@
+// Which meaning has been chosen for each word that has several.
+import ./fraction { Fraction }
+
+// A word is identified by the line that defines it, since two words may share a spelling.
+pub data Meaning { line: Int, word: Text, value: Fraction }
+
+pub type Usage { pub readonly meanings: List<Meaning> }
+  // A word means one thing at a time.
+  claim every a in @meanings {
+    every b in @meanings {
+      if a.line == b.line { a.value == b.value }
+    }
+  }
+
+pub fn Usage.new() -> Usage { Usage { meanings: [] } }
+pub fn Usage.of(take meaning: Meaning) -> Usage { Usage { meanings: [meaning] } }
+
+pub fn Usage.agrees_with(self, other: Usage) -> Bool {
+  @meanings.all(a => other.meanings.all(b => a.line != b.line or a.value == b.value))
+}
+
+// Returns the choices of both, or none if they disagree about a word.
+pub fn Usage.merge(self, other: Usage) -> Usage? {
+  claim (result is not none) == @agrees_with(other)
+  claim if result is some(merged) {
+    (every meaning in @meanings { merged.meanings.has(meaning) })
+      and every meaning in other.meanings { merged.meanings.has(meaning) }
+  }
+
+  if not @agrees_with(other) { return none }
+  meanings = @meanings + other.meanings.filter(meaning => not @meanings.has(meaning))
+
+  // Sorting makes the same choices equal, whatever order they were made in.
+  Usage { meanings: meanings.sorted_by(meaning => meaning.line) }
+}
+
+pub Usage is Shown {
+  fn text(self) -> Text {
+    @meanings.map(each => "{each.word} = {each.value}").join(", ")
+  }
+}
