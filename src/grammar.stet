@@ -1,6 +1,8 @@
 // A counting system, as the instructor described it.
+import ./formula { Condition, Formula }
+import ./fraction { Fraction }
 import ./letters
-import ./reading { Reading }
+import ./reading { Reading, Selection }
 
 pub data Spelling { text: Text, key: Text }
 
@@ -11,11 +13,33 @@ pub data Word {
   senses: List<Frozen<Reading>>,
 }
 
+pub type Piece = literal(Spelling) | slot(class: Size)
+
+// A way to combine smaller phrases. Its variables are its slots, and then its units.
+pub data Rule {
+  pattern: List<Piece>,
+  formula: Frozen<Formula>,
+  conditions: List<Condition>,
+  unit_choices: List<Selection>,  // Each consistent way to understand its units.
+}
+
+// The value of the combined phrase, or none if these values can't be combined this way.
+pub fn Rule.apply(self, values: [Fraction]) -> Fraction? {
+  if not @conditions.all(condition => condition.holds(values)) { return none }
+  amount = @formula.evaluate(values)
+  if amount.is_negative() { none } else { amount }
+}
+
+// Whether the rule only includes another class, and so adds nothing to a phrase's structure.
+pub fn Rule.is_inclusion(self) -> Bool { @pattern is [:slot(_)] and @formula is :variable(0) }
+
 // One line of a class.
-pub type Form = | word(Word)
+pub type Form = word(Word) | rule(Rule)
 
 pub data Class { name: Text, forms: List<Form> }
 
+// A slot only refers to an earlier class. So a system has finitely many phrases, and a search of
+// them always ends.
 pub data Grammar {
   classes: List<Class>,
   start: Size,  // The class of whole phrases.

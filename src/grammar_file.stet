@@ -1,7 +1,7 @@
 // Parses a system file. README.md describes the format.
 import unicode
 import ./formula_syntax { Definition }
-import ./grammar { Class, Form, Grammar, Spelling, Word }
+import ./grammar { Class, Form, Grammar, Piece, Rule, Spelling, Word }
 import ./letters
 import ./reading { Reading, Selection, selections }
 import ./source { Line, Mistake }
@@ -100,7 +100,70 @@ fn Builder.parse_word(edit self, line: Line) -> Word {
   word
 }
 
-fn Builder.parse_form(edit self, line: Line) -> Form { :word(@parse_word(line)) }
+type Pattern { pieces: List<Piece> = [], slot_names: List<Text> = [] }
+
+// Parses the inside of `<digit>` or `<count:digit>`, and returns the slot's name and class.
+fn Builder.parse_slot(self, line: Line, text: Str) -> (Text, Size) {
+  (name, labeled) = text.cut(':')
+  class_name = letters.key(unicode.trim(labeled else name))
+  class =
+    @find_class(class_name) else fail line.mistake("there's no class [{class_name}] above this one")
+
+  (letters.key(unicode.trim(name)), class)
+}
+
+fn Builder.parse_pattern(self, line: Line, text: Str) -> Pattern {
+  check_edges(line, text)
+  if text.has('|') {
+    fail line.mistake("give each pattern its own line, without \"|\"")
+  }
+
+  var pattern = Pattern {}, rest = text
+  loop {
+    (literal, opened) = rest.cut('<')
+    if not literal.is_empty() { pattern.pieces.push(:literal(parse_spelling(line, literal))) }
+    inside = opened else return pattern
+    (slot, some(after)) = inside.cut('>') else fail line.mistake("a slot has no closing \">\"")
+    (name, class) = @parse_slot(line, slot)
+    if pattern.slot_names.has(name) {
+      fail line.mistake("two slots are called \"{name}\", so name one as in <other:class>")
+    }
+
+    pattern.slot_names.push(name)
+    pattern.pieces.push(:slot(class))
+    rest = after
+  }
+}
+
+fn Builder.parse_rule(self, line: Line) -> Rule {
+  (left, right) = line.text.cut('=')
+  pattern = @parse_pattern(line, unicode.trim(left))
+  definition = if right is not none {
+    parse_definition(line, pattern.slot_names)
+  } else if pattern.pieces.size == 1 {
+    Definition { alternatives: [:variable(0)], conditions: [], variables: pattern.slot_names }
+  } else {
+    fail line.mistake("expected PATTERN = FORMULA")
+  }
+
+  [formula] = definition.alternatives else fail line.mistake("only a word takes \"or\"")
+  for index, name in pattern.slot_names {
+    if not formula.mentions(index) {
+      fail line.mistake("the formula leaves out the slot \"{name}\"")
+    }
+  }
+
+  Rule {
+    pattern: pattern.pieces,
+    formula: Frozen.of(formula),
+    conditions: definition.conditions,
+    unit_choices: @unit_choices(line, definition.variables[pattern.slot_names.size..]),
+  }
+}
+
+fn Builder.parse_form(edit self, line: Line) -> Form {
+  if line.text.cut('=').0.has('<') { :rule(@parse_rule(line)) } else { :word(@parse_word(line)) }
+}
 
 fn Builder.find_class(self, name: Str) -> Size? { @classes.find_where(class => class.name == name) }
 

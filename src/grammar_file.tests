@@ -41,3 +41,18 @@ test "mistakes in words" {
   )
   expect complaint("[number]\n{lines}") == expected
 }
+
+test "mistakes in rules" {
+  (line, expected) = each(
+    ("<number> more = number + 1", "there's no class [number] above this one"),
+    ("<d score = d", `a slot has no closing ">"`),
+    ("<d> <d> = d", `two slots are called "d", so name one as in <other:class>`),
+    ("<d> score", "expected PATTERN = FORMULA"),
+    ("<d> a | <d> b = d", `give each pattern its own line, without "|"`),
+    ("<d> score = d or 2", `only a word takes "or"`),
+    ("<d> score = 20", `the formula leaves out the slot "d"`),
+    ("<d> score = d * score", `"score" isn't a slot or a word that's defined earlier`),
+    ("<d>- = d", `"<d>-" can't begin or end with a hyphen or a comma`),
+  )
+  expect complaint("[d]\none = 1\n[number]\n{line}") == "f:4: {expected}"
+}

@@ -1,0 +1,122 @@
+// Finds every reading of a phrase. It works on letters and not on words, since many systems join
+// their parts, as in "halvtredsindstyve".
+import unicode
+import ./grammar { Grammar, Piece, Rule, Word }
+import ./letters
+import ./reading { Reading, Selection }
+
+// A reading of the stretch of the phrase that stops at `end`.
+type Match { end: Size, reading: Frozen<Reading> }
+
+// How far a rule's pattern has got, and what has filled its slots.
+type Progress { end: Size, text: Text = "", parts: Selection = Selection {} }
+
+type Reader {
+  phrase: Text,
+  known: Map<(Size, Size), List<Match>> = Map(),  // By class and starting position.
+  furthest: Size = 0,
+}
+
+// A gap may be typed where the system joins two parts, as in "halv-tred-sinds-tyve".
+fn Reader.after_gap(self, at: Size) -> Size {
+  if at > 0 and @phrase.get(at) == ' ' { at + 1 } else { at }
+}
+
+// Returns where the key ends, if the phrase has it here.
+fn Reader.match_key(edit self, key: Str, at: Size) -> Size? {
+  start = if key.starts_with(" ") { at } else { @after_gap(at) }
+  if not @phrase[start..].starts_with(key) { return none }
+  @furthest = max(@furthest, start + key.size)
+  start + key.size
+}
+
+fn Reader.match_word(edit self, word: Word, at: Size) -> List<Match> {
+  var matches = List<Match>()
+  for spelling in word.spellings {
+    end = @match_key(spelling.key, at) else continue
+    for sense in word.senses {
+      matches.push(Match {
+        end,
+        reading: Frozen.of(Reading { ..sense.value, text: spelling.text }),
+      })
+    }
+  }
+
+  matches
+}
+
+fn Reader.advance(edit self, system: Grammar, from: Progress, piece: Piece) -> List<Progress> {
+  match piece {
+    :literal(spelling) => {
+      end = @match_key(spelling.key, from.end) else return []
+      [Progress { end, text: from.text + spelling.text, parts: from.parts }]
+    }
+    :slot(class) => @match_class(system, class, from.end).filter_map(found => {
+      parts = try from.parts.adding(found.reading)
+      Progress { end: found.end, text: from.text + found.reading.text, parts }
+    })
+  }
+}
+
+fn combine(rule: Rule, matched: Progress, units: Selection) -> Reading? {
+  usage = try matched.parts.usage.merge(units.usage)
+  amount = try rule.apply(matched.parts.values() + units.values())
+  parts = matched.parts.readings
+  if rule.is_inclusion() { return Reading { ..parts[0].value, usage } }
+  Reading { text: matched.text, amount, formula: rule.formula, parts, units: units.readings, usage }
+}
+
+fn Reader.match_rule(edit self, system: Grammar, rule: Rule, at: Size) -> List<Match> {
+  var attempts: List<Progress> = [Progress { end: at }]
+  for piece in rule.pattern {
+    var advanced = List<Progress>()
+    for attempt in attempts { advanced.append(@advance(system, attempt, piece)) }
+    attempts = advanced
+  }
+
+  var matches = List<Match>()
+  for matched in attempts {
+    for units in rule.unit_choices {
+      combined = combine(rule, matched, units) else continue
+      matches.push(Match { end: matched.end, reading: Frozen.of(combined) })
+    }
+  }
+
+  matches
+}
+
+fn Reader.match_class(edit self, system: Grammar, class: Size, at: Size) -> List<Match> {
+  if @known.get((class, at)) is some(earlier) { return earlier }
+
+  // Two inclusions can lead to the same structure, which is only one reading.
+  var matches = Set<Match>()
+  for form in system.classes[class].forms {
+    matches.extend(match form {
+      :word(word) => @match_word(word, at)
+      :rule(rule) => @match_rule(system, rule, at)
+    })
+  }
+
+  @known[(class, at)] = matches.keys()
+  matches.keys()
+}
+
+pub data Analysis {
+  readings: List<Frozen<Reading>>,
+  unread: Text,  // The end of the phrase that no attempt got into, which often begins with a typo.
+}
+
+pub fn analyze(system: Grammar, phrase: Str) -> Analysis {
+  var reader = Reader { phrase: letters.key(unicode.trim(phrase)) }
+  matches = reader.match_class(system, system.start, 0)
+  Analysis {
+    readings: matches.filter(found => found.end == reader.phrase.size).map(found => found.reading),
+    unread: unicode.nfc(reader.unread_words()),
+  }
+}
+
+fn Reader.unread_words(self) -> Str {
+  stop = @after_gap(@furthest)
+  if stop == @phrase.size { return "" }
+  if @phrase[..stop].find_last(' ') is some(gap) { @phrase[gap + 1..] } else { @phrase }
+}

@@ -1,0 +1,72 @@
+import ./grammar_file
+import ./samples
+
+fn values(system: Grammar, phrase: Str) -> Text {
+  analyze(system, phrase).readings.map(found => found.amount.text()).sorted().join(", ")
+}
+
+test "scores, dozens, halves and subtraction" {
+  (phrase, expected) = each(
+    ("Four-score, and  seven ", "87"),
+    ("three dozen", "36"),
+    ("half third score", "50"),
+    ("a great gross and two dozen and a half", "1752 1/2"),
+    ("two less than four twenties", "40, 78"),
+    ("two less than a score", "18"),
+  )
+  expect values(samples.system("scores"), phrase) == expected
+}
+
+test "a word keeps its meaning throughout a phrase, even inside a larger unit" {
+  expect values(samples.system("scores"), "a thousand and two hundred") == "1200, 1440"
+}
+
+test "a condition can rule out a meaning" {
+  expect values(samples.system("scores"), "a hundred and five score and ten") == "230"
+}
+
+test "a phrase with no reading shows where reading stopped" {
+  (phrase, unread) = each(
+    ("four scone and ten", "scone and ten"),
+    ("fourty", "fourty"),
+    ("four score and", "and"),
+    ("a dozen and thirteen", ""),
+    ("-four", " four"),
+    ("", ""),
+  )
+  expect analyze(samples.system("scores"), phrase) == Analysis { readings: [], unread }
+}
+
+const toy = """
+  [d]
+  én = 1
+  to = 2
+  [again]
+  <d>
+  [pair]
+  <d>
+  <again>
+  <a:d>og<b:d> = a + b
+  <a:d> fra <b:d> = b - a
+  [number]
+  <pair>
+  <a:pair>og<b:pair> = a + b
+  """
+
+test "joined parts may be typed apart, but separate words may not be joined" {
+  system = grammar_file.parse("toy", toy)
+  expect values(system, each("énogto", "E\u{301}N og-to")) == "3"
+  expect values(system, each("énfrato", "t o")) == ""
+}
+
+test "readings differ by their structure, and not by the classes that lead to them" {
+  system = grammar_file.parse("toy", toy)
+  expect values(system, "to") == "2"
+  expect values(system, "toogtoogto") == "6, 6"
+}
+
+test "no part of a phrase is below zero" {
+  system = grammar_file.parse("toy", toy)
+  expect values(system, "to fra to") == "0"
+  expect values(system, each("to fra én", "to fra énogto")) == ""
+}
