@@ -102,17 +102,28 @@ fn Reader.match_class(edit self, system: Grammar, class: Size, at: Size) -> List
 }
 
 pub data Analysis {
-  readings: List<Frozen<Reading>>,
+  readings: List<Frozen<Reading>>,  // The smallest comes first.
   unread: Text,  // The end of the phrase that no attempt got into, which often begins with a typo.
 }
 
 pub fn analyze(system: Grammar, phrase: Str) -> Analysis {
   var reader = Reader { phrase: letters.key(unicode.trim(phrase)) }
   matches = reader.match_class(system, system.start, 0)
-  Analysis {
-    readings: matches.filter(found => found.end == reader.phrase.size).map(found => found.reading),
-    unread: unicode.nfc(reader.unread_words()),
+  var readings =
+    matches.filter(found => found.end == reader.phrase.size).map(found => found.reading)
+  readings.sort_with((a, b) => a.amount.is_below(b.amount))
+  Analysis { readings, unread: unicode.nfc(reader.unread_words()) }
+}
+
+// Explains why a phrase has no readings.
+pub fn Analysis.complaint(self, phrase: Str) -> Text {
+  reason = if @unread.is_empty() {
+    "it's incomplete, or the system doesn't combine those values"
+  } else {
+    "nothing fits at \"{@unread}\""
   }
+
+  "can't read \"{phrase}\": {reason}"
 }
 
 fn Reader.unread_words(self) -> Str {

@@ -39,3 +39,8 @@ pub Usage is Shown {
     @meanings.map(each => "{each.word} = {each.value}").join(", ")
   }
 }
+
+// The end of a sentence that holds only under this usage. It's empty if nothing was chosen.
+pub fn Usage.clause(self) -> Text {
+  if @meanings.is_empty() { "" } else { ", where {self}" }
+}
