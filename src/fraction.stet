@@ -93,6 +93,20 @@ pub fn Fraction.floor(self) -> Fraction {
   from_integer(division.quotient)
 }
 
+pub fn least(a: Fraction, b: Fraction) -> Fraction {
+  if b.is_below(a) { b } else { a }
+}
+
+pub fn greatest(a: Fraction, b: Fraction) -> Fraction {
+  if a.is_below(b) { b } else { a }
+}
+
+// The largest fraction that goes a whole number of times into both, or 0 if both are 0.
+pub fn Fraction.gcd(self, other: Fraction) -> Fraction {
+  top = @numerator.mul(other.denominator).magnitude.gcd(other.numerator.mul(@denominator).magnitude)
+  reduced(top.to_integer(), @denominator.mul(other.denominator))
+}
+
 pub fn parse_digits(digits: Str) -> Fraction? {
   if not digits.bytes.all(byte => byte.is_digit()) { return none }
   from_integer(try Integer.parse_decimal(digits, max_digits: digits.size))
