@@ -1,0 +1,110 @@
+// Runs a rule backward: finds the values for its slots that make a given number. It narrows the
+// slots by bisection, so a class with a trillion values is never listed.
+import ./fraction { Fraction }
+import ./grammar { Form, Grammar, Rule }
+import ./span { Span }
+
+// The values that a class may have. If there are branches, each value is in one of them, which
+// keeps a sparse class, such as one of units, from looking like everything between its ends.
+pub type Reach { bounds: Span, branches: List<Frozen<Reach>> = [] }
+
+fn within(take bounds: Span) -> Frozen<Reach> { Frozen.of(Reach { bounds }) }
+
+fn any_of(take branches: List<Frozen<Reach>>) -> Frozen<Reach> {
+  if branches is [only] { return only }
+  var bounds = branches[0].bounds
+  for branch in branches { bounds = bounds.union(branch.bounds) }
+  Frozen.of(Reach { bounds, branches })
+}
+
+fn Reach.narrowings(self) -> List<Frozen<Reach>> {
+  if not @branches.is_empty() { return @branches }
+  (lower, upper) = @bounds.halves() else panic("a single value isn't narrowed")
+  [within(upper), within(lower)]
+}
+
+// The reach of each of a rule's variables.
+fn variables_of(rule: Rule, classes: [Frozen<Reach>], units: [Fraction]) -> List<Frozen<Reach>> {
+  slots =
+    rule.pattern.filter_map(piece => if piece is :slot(class) { classes[class] } else { none })
+  slots + units.map(unit => within(span.single(unit)))
+}
+
+fn reach_of_form(form: Form, classes: [Frozen<Reach>]) -> Frozen<Reach> {
+  match form {
+    :word(word) => any_of(word.senses.map(sense => within(span.single(sense.amount))))
+    :rule(rule) => any_of(rule.unit_choices.map(units => {
+      variables = variables_of(rule, classes, units.values())
+      if rule.formula is :variable(index) { return variables[index] }
+      within(span.of_formula(rule.formula, variables.map(each => each.bounds)))
+    }))
+  }
+}
+
+pub fn reach_of_classes(system: Grammar) -> List<Frozen<Reach>> {
+  var reaches = List<Frozen<Reach>>()
+  for class in system.classes {
+    reaches.push(any_of(class.forms.map(form => reach_of_form(form, reaches))))
+  }
+
+  reaches
+}
+
+// Yields each list of values for which a rule gives the target. A slot's value is within its
+// class's reach, but the class may still have no phrase for it.
+pub type Splits {
+  rule: read Rule,
+  target: Fraction,
+  pending: List<List<Frozen<Reach>>>,
+  seen: Set<List<Fraction>> = Set(),  // Branches overlap, so a split can turn up twice.
+}
+
+pub fn Splits.new(
+  rule: Rule,
+  classes: [Frozen<Reach>],
+  units: [Fraction],
+  target: Fraction,
+) -> Splits {
+  Splits { rule, target, pending: [variables_of(rule, classes, units)] }
+}
+
+// The unsettled variable that matters most, in that settling it leaves the narrowest result.
+fn most_significant(rule: Rule, bounds: [Span]) -> Size? {
+  var best: (Size, Fraction)? = none
+  for index, variable in bounds {
+    if variable.is_single() { continue }
+    var settled = copy bounds
+    settled[index] = span.single(variable.high)
+    width = span.of_formula(rule.formula, settled).width()
+    if best is some((_, narrowest)) and not width.is_below(narrowest) { continue }
+    best = (index, width)
+  }
+
+  (try best).0
+}
+
+fn Splits.is_possible(self, bounds: [Span]) -> Bool {
+  bounds.all(variable => not variable.high.is_negative())
+    and span.of_formula(@rule.formula, bounds).has(@target)
+    and @rule.conditions.all(condition => span.may_hold(condition, bounds))
+}
+
+pub Splits is Iterator {
+  fn next(edit self) -> List<Fraction>? {
+    loop {
+      variables = try @pending.pop()
+      bounds = variables.map(each => each.bounds)
+      if not @is_possible(bounds) { continue }
+      if most_significant(@rule, bounds) is some(index) {
+        for narrower in reverse variables[index].narrowings() {
+          var narrowed = variables
+          narrowed[index] = narrower
+          @pending.push(narrowed)
+        }
+      } else {
+        values = bounds.map(each => each.low)
+        if @rule.apply(values) == @target and @seen.add(values) { return values }
+      }
+    }
+  }
+}
