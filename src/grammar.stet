@@ -2,13 +2,15 @@
 import ./formula { Condition, Formula }
 import ./fraction { Fraction }
 import ./letters
-import ./reading { Reading, Selection }
+import ./reading { Reading, Selection, selections }
+import ./usage { Usage }
 
 pub data Spelling { text: Text, key: Text }
 
 pub fn Spelling.new(text: Str) -> Spelling { Spelling { text, key: letters.key(text) } }
 
 pub data Word {
+  line: Int,
   spellings: List<Spelling>,  // Any of these is read, and the first is written.
   senses: List<Frozen<Reading>>,
 }
@@ -43,4 +45,16 @@ pub data Class { name: Text, forms: List<Form> }
 pub data Grammar {
   classes: List<Class>,
   start: Size,  // The class of whole phrases.
+}
+
+// Every way to settle the meanings of the chosen words, and of the words that they're built on.
+pub fn Grammar.usages(self, is_chosen: fn(Word) -> Bool) -> List<Usage> {
+  var choices = List<List<Frozen<Reading>>>()
+  for class in @classes {
+    for form in class.forms {
+      if form is :word(word) and is_chosen(word) { choices.push(word.senses) }
+    }
+  }
+
+  selections(choices).map(selection => selection.usage)
 }

@@ -95,7 +95,7 @@ fn Builder.parse_word(edit self, line: Line) -> Word {
   }
 
   senses = @parse_senses(line, spellings[0].text)
-  word = Word { spellings, senses }
+  word = Word { line: line.number, spellings, senses }
   @words.push(word)
   word
 }

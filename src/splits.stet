@@ -65,6 +65,8 @@ pub fn Splits.new(
   units: [Fraction],
   target: Fraction,
 ) -> Splits {
+  from rule
+
   Splits { rule, target, pending: [variables_of(rule, classes, units)] }
 }
 
@@ -89,6 +91,14 @@ fn Splits.is_possible(self, bounds: [Span]) -> Bool {
     and @rule.conditions.all(condition => span.may_hold(condition, bounds))
 }
 
+fn Splits.narrow(edit self, variables: [Frozen<Reach>], index: Size) {
+  for narrower in reverse variables[index].narrowings() {
+    var narrowed = copy variables
+    narrowed[index] = narrower
+    @pending.push(narrowed)
+  }
+}
+
 pub Splits is Iterator {
   fn next(edit self) -> List<Fraction>? {
     loop {
@@ -96,11 +106,7 @@ pub Splits is Iterator {
       bounds = variables.map(each => each.bounds)
       if not @is_possible(bounds) { continue }
       if most_significant(@rule, bounds) is some(index) {
-        for narrower in reverse variables[index].narrowings() {
-          var narrowed = variables
-          narrowed[index] = narrower
-          @pending.push(narrowed)
-        }
+        @narrow(variables, index)
       } else {
         values = bounds.map(each => each.low)
         if @rule.apply(values) == @target and @seen.add(values) { return values }

@@ -19,6 +19,11 @@ pub fn Usage.agrees_with(self, other: Usage) -> Bool {
   @meanings.all(a => other.meanings.all(b => a.line != b.line or a.value == b.value))
 }
 
+// Whether this makes every choice that `needed` does.
+pub fn Usage.settles(self, needed: Usage) -> Bool {
+  needed.meanings.all(meaning => @meanings.has(meaning))
+}
+
 // Returns the choices of both, or none if they disagree about a word.
 pub fn Usage.merge(self, other: Usage) -> Usage? {
   claim (result is not none) == @agrees_with(other)

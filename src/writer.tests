@@ -1,0 +1,42 @@
+import ./grammar_file
+import ./samples
+
+fn texts(system: Grammar, number: Str, count: Count = 1) -> List<Text> {
+  value = fraction.parse(number) else panic("the test gives a number")
+  phrases(system, value, count).map(phrase => phrase.text)
+}
+
+test "scores, dozens, halves and subtraction" {
+  system = samples.system("scores")
+  expect texts(system, "87") == ["four score and seven"]
+  expect texts(system, "36") == ["three dozen"]
+  expect texts(system, "50") == ["half third score"]
+  expect texts(system, "7 1/2") == ["seven and a half"]
+  expect texts(system, "78", count: 500).has("two less than four score")
+  expect texts(system, each("1/3", "1000000")) == []
+}
+
+const toy = """
+  [d]
+  one = 1
+  two = 2
+  six = 6
+  [unit]
+  hundred = 100 or 120
+  score = 20
+  [number]
+  <unit>
+  <d> times <unit> = d * unit
+  <d> <unit> = d * unit
+  """
+
+test "earlier lines are preferred, unless their phrase could be misread" {
+  expect texts(grammar_file.parse("toy", toy), "120", count: 9)
+    == ["six times score", "six score", "hundred", "one times hundred", "one hundred"]
+}
+
+test "an ambiguous phrase is given if there's no other" {
+  [phrase] = phrases(grammar_file.parse("toy", toy), fraction.whole(240), 1) else panic("no phrase")
+  expect phrase.text == "two times hundred"
+  expect phrase.misreadings().map(found => found.amount.text()) == ["200"]
+}
