@@ -1,6 +1,7 @@
 // Shows readings, as a line of arithmetic or as a tree.
 import ./formula { Formula }
 import ./reading { Reading }
+import ./writer { Phrase }
 
 // The whole phrase as one formula over the values of its words.
 fn arithmetic(node: Reading) -> Formula {
@@ -40,6 +41,18 @@ pub fn trees(readings: [Frozen<Reading>]) -> List<Text> {
     lines.push("Reading {index + 1} of {readings.size}{root.usage.clause()}")
     lines.push(label(root))
     add_branches(edit lines, root, "")
+  }
+
+  lines
+}
+
+// Lists generated phrases. An ambiguous one is followed by all of its readings.
+pub fn phrases(found: [Phrase]) -> List<Text> {
+  var lines = List<Text>()
+  for phrase in found {
+    lines.push(phrase.text)
+    if phrase.misreadings().is_empty() { continue }
+    for root in phrase.readings { lines.push("  reads as {summary(root)}") }
   }
 
   lines

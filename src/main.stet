@@ -4,20 +4,30 @@ import io
 import printf
 import system
 import ./drawing
+import ./fraction { Fraction }
 import ./grammar { Grammar }
 import ./grammar_file
 import ./reader
 import ./reading { Reading }
 import ./source { Mistake }
+import ./writer
 
 // Reads and builds number phrases in the counting system that a file describes.
 type Command =
   | read(system: cli.File, phrase: Words)  // list every reading of a phrase
   | draw(system: cli.File, phrase: Words)  // draw the structure of every reading
+  // build a phrase for a number such as 78 or 2 1/2
+  | say(system: cli.File, number: Words, Wording)
+  | convert(from: cli.File, to: cli.File, phrase: Words, Wording)  // put a phrase in another system
+
+data Wording {
+  count: writer.Count = 1,  // how many phrases to give
+}
 
 type Words = List<Text> where it.size > 0
 
 Command is cli.Cli
+Wording is cli.Cli { count as "-n --count N" }
 
 // The question was well formed, but the system has no answer to it.
 type Unanswerable { message: Text }
@@ -37,11 +47,43 @@ fn print(lines: [Text]) {
   for line in lines { Console.print(printf.replace_control_chars(line)) }
 }
 
+fn say(counting: Grammar, words: Words, count: writer.Count) {
+  figures = words.join(" ")
+  number = fraction.parse(figures) else fail Mistake {
+    place: figures,
+    message: "expected a number from 0 up, such as 78, 2.5 or 2 1/2",
+  }
+
+  phrases = writer.phrases(counting, number, count)
+  if phrases.is_empty() {
+    fail Unanswerable { message: "the system has no phrase for {number}" }
+  }
+
+  print(drawing.phrases(phrases))
+}
+
+// A reading that has no phrase doesn't stop the others from being converted.
+fn convert(readings: [Frozen<Reading>], target: Grammar, count: writer.Count) {
+  var missing = List<Text>()
+  for each in readings {
+    phrases = writer.phrases(target, each.amount, count)
+    print([drawing.summary(each)] + drawing.phrases(phrases).map(line => "  {line}"))
+    if phrases.is_empty() { missing.push_unique(each.amount.text()) }
+  }
+
+  if not missing.is_empty() {
+    fail Unanswerable { message: "the second system has no phrase for {missing.join(" or ")}" }
+  }
+}
+
 fn run(command: Command) {
   match command {
     :read(file, words) =>
       print(readings_of(load_system(file), words).map(each => drawing.summary(each)))
     :draw(file, words) => print(drawing.trees(readings_of(load_system(file), words)))
+    :say(file, words, options) => say(load_system(file), words, options.count)
+    :convert(from, to, words, options) =>
+      convert(readings_of(load_system(from), words), load_system(to), options.count)
   }
 }
 

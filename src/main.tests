@@ -57,3 +57,44 @@ test "a phrase with no reading exits with 1, and bad input with 2" with scenario
     expect run_command("read scores.txt").exit_code == 2
   })
 }
+
+test "say builds phrases, and shows all the readings of an ambiguous one" with scenarios {
+  with_samples(() => {
+    expect run_command("say latin.txt 78 -n 2") == prints("duodeoctoginta\nseptuaginta octo")
+    expect run_command("say danish.txt 2 1/2") == prints("halvtredje")
+    expect run_command("say danish.txt 1152")
+      == prints("et tusind et hundrede og tooghalvtredsindstyve")
+    expect run_command("say english.txt 2000021") == prints("two million and twenty-one")
+    write_file("vague", "[number]\nhundred = 100 or 120")
+    expect run_command("say vague 120") == prints("""
+      hundred
+        reads as 100, where hundred = 100
+        reads as 120, where hundred = 120
+      """)
+    expect run_command("say latin.txt 0") == complains(1, "the system has no phrase for 0")
+    expect run_command("say latin.txt -3")
+      == complains(2, "-3: expected a number from 0 up, such as 78, 2.5 or 2 1/2")
+    expect run_command("say latin.txt 3 -n 0").exit_code == 2
+  })
+}
+
+test "convert expresses each reading in the other system" with scenarios {
+  with_samples(() => {
+    expect run_command("convert scores.txt danish.txt two less than four twenties") == prints("""
+      40 = (4 - 2) × 20
+        fyrre
+      78 = 4 × 20 - 2
+        otteoghalvfjerdsindstyve
+      """)
+    expect run_command("convert scores.txt latin.txt eighteen hundred") == CommandResult {
+      exit_code: 1,
+      stdout: """
+        1800 = 18 × 100, where hundred = 100
+          mille octingenti
+        2160 = 18 × 120, where hundred = 120
+
+        """,
+      stderr: "workbook: the second system has no phrase for 2160\n",
+    }
+  })
+}

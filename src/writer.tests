@@ -40,3 +40,12 @@ test "an ambiguous phrase is given if there's no other" {
   expect phrase.text == "two times hundred"
   expect phrase.misreadings().map(found => found.amount.text()) == ["200"]
 }
+
+test "each sample has a clear phrase for every number up to 250" {
+  system = samples.system(each("scores", "english", "danish", "latin"))
+  for number in 1..=250 {
+    [text] = texts(system, "{number}") else panic("a number has no phrase")
+    readings = reader.analyze(system, text).readings
+    expect readings.size > 0 and readings.all(found => found.amount == fraction.whole(number))
+  }
+}

@@ -48,11 +48,14 @@ great gross = 12 gross
 <small>
 half = 1/2
 half <ordinal> = ordinal - 1/2
+
+[shortfall]
 <less:digit> less than <small> = small - less if less <= 2 and less < small
 
 [bundles]
-<count> <bundle> = count * bundle
 a <bundle> = bundle
+<count> <bundle> = count * bundle
+<bundle>
 
 [tens]
 <small>
@@ -60,6 +63,8 @@ a <bundle> = bundle
 <less:digit> less than <bundles> = bundles - less if less <= 2 and less < bundles
 <count> <bundle> and <small> = count * bundle + small if small < bundle
 a <bundle> and <small> = bundle + small if small < bundle
+<shortfall> <bundle> = shortfall * bundle
+<shortfall>
 
 [hundreds]
 <tens>
@@ -67,6 +72,7 @@ a <bundle> and <small> = bundle + small if small < bundle
 <count> <unit> and <tens> = count * unit + tens if tens < unit
 a <unit> = unit
 a <unit> and <tens> = unit + tens if tens < unit
+<less:digit> less than a <unit> = unit - less
 
 [whole]
 <hundreds>
