@@ -101,6 +101,10 @@ pub fn greatest(a: Fraction, b: Fraction) -> Fraction {
   if a.is_below(b) { b } else { a }
 }
 
+pub fn Fraction.distance(self, other: Fraction) -> Fraction {
+  if @is_below(other) { other.minus(self) } else { @minus(other) }
+}
+
 // The largest fraction that goes a whole number of times into both, or 0 if both are 0.
 pub fn Fraction.gcd(self, other: Fraction) -> Fraction {
   top = @numerator.mul(other.denominator).magnitude.gcd(other.numerator.mul(@denominator).magnitude)
