@@ -13,7 +13,10 @@ pub data Word {
   line: Int,
   spellings: List<Spelling>,  // Any of these is read, and the first is written.
   senses: List<Frozen<Reading>>,
+  redefined_at: Text?,  // Where its values came from, if it wasn't the system's file.
 }
+
+pub fn Word.is_spelled(self, key: Str) -> Bool { @spellings.any(spelling => spelling.key == key) }
 
 pub type Piece = literal(Spelling) | slot(class: Size)
 

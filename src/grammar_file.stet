@@ -7,8 +7,15 @@ import ./reading { Reading, Selection, selections }
 import ./source { Line, Mistake }
 import ./usage { Meaning, Usage }
 
-// What has been defined above the current line.
-type Builder { classes: List<Class> = [], words: List<Word> = [] }
+type Builder {
+  redefinitions: List<Redefinition>,
+  // These two hold what's defined above the current line.
+  classes: List<Class> = [],
+  words: List<Word> = [],
+}
+
+// A line from outside the file, such as "hundred = 100 or 120", that replaces a word's values.
+type Redefinition { key: Text, line: Line }
 
 fn split_equation(line: Line) -> (Str, Str) {
   (left, some(right)) = line.text.cut('=') else fail line.mistake("expected WORD = VALUE")
@@ -39,7 +46,7 @@ fn parse_spelling(line: Line, text: Str) -> Spelling {
 }
 
 fn Builder.senses_of(self, line: Line, name: Str) -> List<Frozen<Reading>> {
-  match @words.filter(word => word.spellings.any(spelling => spelling.key == name)) {
+  match @words.filter(word => word.is_spelled(name)) {
     [word] => word.senses
     [] => fail line.mistake("\"{name}\" isn't a slot or a word that's defined earlier")
     else => fail line.mistake("\"{name}\" is defined more than once, so a formula can't name it")
@@ -50,13 +57,20 @@ fn Builder.unit_choices(self, line: Line, names: [Text]) -> List<Selection> {
   selections(names.map(name => @senses_of(line, name)))
 }
 
-fn Builder.parse_senses(self, line: Line, name: Str) -> List<Frozen<Reading>> {
+fn Builder.parse_senses(
+  self,
+  name: Str,
+  original: Line,
+  replacement: Line?,
+) -> List<Frozen<Reading>> {
+  line = replacement else original
   definition = parse_definition(line, [])
   if not definition.conditions.is_empty() {
     fail line.mistake("only a line with slots takes \"if\"")
   }
 
-  is_open = definition.alternatives.size > 1
+  // A value from outside is an assumption, and is reported as one even if it's the only one.
+  is_open = definition.alternatives.size > 1 or replacement is not none
   var senses = List<Frozen<Reading>>(), seen = Set<Usage>()
   for formula in definition.alternatives {
     for units in @unit_choices(line, definition.variables) {
@@ -66,7 +80,7 @@ fn Builder.parse_senses(self, line: Line, name: Str) -> List<Frozen<Reading>> {
       }
 
       own = if is_open {
-        Usage.of(Meaning { line: line.number, word: name, value })
+        Usage.of(Meaning { line: original.number, word: name, value })
       } else {
         Usage()
       }
@@ -94,8 +108,11 @@ fn Builder.parse_word(edit self, line: Line) -> Word {
     if spellings.all(other => other.key != spelling.key) { spellings.push(spelling) }
   }
 
-  senses = @parse_senses(line, spellings[0].text)
-  word = Word { line: line.number, spellings, senses }
+  replacement = @redefinitions
+    .last_where(each => spellings.any(spelling => spelling.key == each.key))
+    .map(each => each.line)
+  senses = @parse_senses(spellings[0].text, line, replacement)
+  word = Word { line: line.number, spellings, senses, redefined_at: replacement?.place }
   @words.push(word)
   word
 }
@@ -176,11 +193,29 @@ fn Builder.add_class(edit self, section: source.Section) {
   @classes.push(Class { name, forms })
 }
 
-pub fn parse(file_name: Str, contents: Str) -> Grammar {
+fn Builder.check_redefinitions(self) {
+  for each in @redefinitions {
+    match @words.count(word => word.is_spelled(each.key)) {
+      0 => fail each.line.mistake("the system has no word \"{each.key}\"")
+      1 => {}
+      else => fail each.line.mistake("the system defines \"{each.key}\" more than once")
+    }
+  }
+}
+
+// If several redefinitions name one word, the last is used.
+pub fn parse(file_name: Str, contents: Str, redefinitions: [Line] = []) -> Grammar {
   outline = source.outline(file_name, contents)
   if outline.preamble is [line, ..] { fail line.mistake("expected a heading such as [digit]") }
-  var builder = Builder {}
+  var builder = Builder {
+    redefinitions: redefinitions.map(line => Redefinition {
+      key: letters.key(split_equation(line).0),
+      line,
+    }),
+  }
+
   for section in outline.sections { builder.add_class(section) }
+  builder.check_redefinitions()
   start = builder.find_class("number")
     else fail Mistake { place: file_name, message: "there's no [number] class for whole phrases" }
 

@@ -9,10 +9,15 @@ import ./grammar { Grammar }
 import ./grammar_file
 import ./reader
 import ./reading { Reading }
-import ./source { Mistake }
+import ./source { Line, Mistake }
 import ./writer
 
 // Reads and builds number phrases in the counting system that a file describes.
+data Options {
+  lets: List<Text>,  // give a word other values, as in "hundred = 100 or 6 score"
+  command: Command,
+}
+
 type Command =
   | read(system: cli.File, phrase: Words)  // list every reading of a phrase
   | draw(system: cli.File, phrase: Words)  // draw the structure of every reading
@@ -26,14 +31,14 @@ data Wording {
 
 type Words = List<Text> where it.size > 0
 
-Command is cli.Cli
+Options is cli.Cli { lets as "--let DEFINITION", command as "COMMAND" }
 Wording is cli.Cli { count as "-n --count N" }
 
 // The question was well formed, but the system has no answer to it.
 type Unanswerable { message: Text }
 
-fn load_system(file: cli.File) -> Grammar {
-  grammar_file.parse(file.text(), io.read_text(file.path()))
+fn load_system(file: cli.File, lets: [Line]) -> Grammar {
+  grammar_file.parse(file.text(), io.read_text(file.path()), lets)
 }
 
 fn readings_of(counting: Grammar, words: Words) -> List<Frozen<Reading>> {
@@ -76,14 +81,15 @@ fn convert(readings: [Frozen<Reading>], target: Grammar, count: writer.Count) {
   }
 }
 
-fn run(command: Command) {
-  match command {
+fn run(options: Options) {
+  lets = options.lets.map(text => Line { place: "--let", number: 0, text })
+  match options.command {
     :read(file, words) =>
-      print(readings_of(load_system(file), words).map(each => drawing.summary(each)))
-    :draw(file, words) => print(drawing.trees(readings_of(load_system(file), words)))
-    :say(file, words, options) => say(load_system(file), words, options.count)
-    :convert(from, to, words, options) =>
-      convert(readings_of(load_system(from), words), load_system(to), options.count)
+      print(readings_of(load_system(file, lets), words).map(each => drawing.summary(each)))
+    :draw(file, words) => print(drawing.trees(readings_of(load_system(file, lets), words)))
+    :say(file, words, wording) => say(load_system(file, lets), words, wording.count)
+    :convert(from, to, words, wording) =>
+      convert(readings_of(load_system(from, lets), words), load_system(to, []), wording.count)
   }
 }
 
@@ -92,8 +98,8 @@ fn report_error(exit_code: u8, message: Str) -> u8 {
 }
 
 fn main() -> u8 {
-  command = cli.read<Command>("workbook") catch e { return cli.report(e) }
-  run(command) catch failure {
+  options = cli.read<Options>("workbook") catch e { return cli.report(e) }
+  run(options) catch failure {
     return match failure {
       Unanswerable(question) => report_error(1, question.message)
       Mistake(mistake) => report_error(2, "{mistake.place}: {mistake.message}")

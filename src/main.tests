@@ -98,3 +98,21 @@ test "convert expresses each reading in the other system" with scenarios {
     }
   })
 }
+
+test "--let changes a word, and the units that are built on it" with scenarios {
+  with_samples(() => {
+    expect run_command("read scores.txt two thousand --let Hundreds=112")
+      == prints("2240 = 2 × 1120, where hundred = 112")
+    expect run_command("--let 'hundred = 6 twenty' say english.txt 1440")
+      == prints("one thousand two hundred")
+    expect run_command("convert english.txt english.txt one hundred --let hundred=120")
+      == prints("120 = 1 × 120, where hundred = 120\n  one hundred and twenty")
+    expect run_command("read scores.txt one --let hundert=120")
+      == complains(2, `--let: the system has no word "hundert"`)
+    expect run_command("read scores.txt one --let 'hundred = 100 or'")
+      == complains(2, "--let: expected a number or a name at the end")
+    write_file("twins", "[number]\nthird = 3\nthird = 1/3")
+    expect run_command("read twins third --let third=4")
+      == complains(2, `--let: the system defines "third" more than once`)
+  })
+}
