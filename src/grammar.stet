@@ -38,8 +38,15 @@ pub fn Rule.apply(self, values: [Fraction]) -> Fraction? {
 // Whether the rule only includes another class, and so adds nothing to a phrase's structure.
 pub fn Rule.is_inclusion(self) -> Bool { @pattern is [:slot(_)] and @formula is :variable(0) }
 
+// A range of whole numbers that are written in figures.
+pub data Figures { low: Fraction, high: Fraction }
+
+pub fn Figures.has(self, value: Fraction) -> Bool {
+  value.is_whole() and not value.is_below(@low) and not @high.is_below(value)
+}
+
 // One line of a class.
-pub type Form = word(Word) | rule(Rule)
+pub type Form = word(Word) | figures(Figures) | rule(Rule)
 
 pub data Class { name: Text, forms: List<Form> }
 

@@ -1,7 +1,8 @@
 // Parses a system file. README.md describes the format.
 import unicode
 import ./formula_syntax { Definition }
-import ./grammar { Class, Form, Grammar, Piece, Rule, Spelling, Word }
+import ./fraction
+import ./grammar { Class, Figures, Form, Grammar, Piece, Rule, Spelling, Word }
 import ./letters
 import ./reading { Reading, Selection, selections }
 import ./source { Line, Mistake }
@@ -178,7 +179,19 @@ fn Builder.parse_rule(self, line: Line) -> Rule {
   }
 }
 
+fn parse_figures(text: Str) -> Figures? {
+  (first, last) = text.cut_text("..")
+  low = try fraction.parse_digits(unicode.trim(first))
+  high = try fraction.parse_digits(unicode.trim(try last))
+  Figures { low, high }
+}
+
 fn Builder.parse_form(edit self, line: Line) -> Form {
+  if parse_figures(line.text) is some(range) {
+    if range.high.is_below(range.low) { fail line.mistake("the range is empty") }
+    return :figures(range)
+  }
+
   if line.text.cut('=').0.has('<') { :rule(@parse_rule(line)) } else { :word(@parse_word(line)) }
 }
 

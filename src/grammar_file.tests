@@ -30,6 +30,7 @@ test "mistakes in headings" {
 test "mistakes in words" {
   (lines, expected) = each(
     ("one", "f:2: expected WORD = VALUE"),
+    ("9..1", "f:2: the range is empty"),
     ("one | = 1", "f:2: a spelling is missing"),
     ("-teen = 10", `f:2: "-teen" can't begin or end with a hyphen or a comma`),
     ("\u{301}a = 1", "f:2: a spelling can't begin with a combining mark"),

@@ -1,7 +1,9 @@
 // Finds every reading of a phrase. It works on letters and not on words, since many systems join
 // their parts, as in "halvtredsindstyve".
 import unicode
-import ./grammar { Grammar, Piece, Rule, Word }
+import ./formula { Formula }
+import ./fraction
+import ./grammar { Figures, Grammar, Piece, Rule, Word }
 import ./letters
 import ./reading { Reading, Selection }
 
@@ -40,6 +42,22 @@ fn Reader.match_word(edit self, word: Word, at: Size) -> List<Match> {
         reading: Frozen.of(Reading { ..sense.value, text: spelling.text }),
       })
     }
+  }
+
+  matches
+}
+
+fn Reader.match_figures(edit self, range: Figures, at: Size) -> List<Match> {
+  var matches = List<Match>(), digits = "", end = @after_gap(at)
+  while digits != "0" and @phrase.get(end) is some(digit) and digit.is_digit() {
+    digits.push(digit)
+    end += 1
+    amount = fraction.parse_digits(digits) else panic("only digits were taken")
+    if range.high.is_below(amount) { break }
+    if not range.has(amount) { continue }
+    @furthest = max(@furthest, end)
+    figure = Reading { text: digits, amount, formula: Frozen.of(Formula.number(amount)) }
+    matches.push(Match { end, reading: Frozen.of(figure) })
   }
 
   matches
@@ -93,6 +111,7 @@ fn Reader.match_class(edit self, system: Grammar, class: Size, at: Size) -> List
   for form in system.classes[class].forms {
     matches.extend(match form {
       :word(word) => @match_word(word, at)
+      :figures(range) => @match_figures(range, at)
       :rule(rule) => @match_rule(system, rule, at)
     })
   }

@@ -70,3 +70,10 @@ test "no part of a phrase is below zero" {
   expect values(system, "to fra to") == "0"
   expect values(system, each("to fra én", "to fra énogto")) == ""
 }
+
+test "figures count units" {
+  system = samples.system("sterling")
+  expect values(system, each("1 mark", "13s 4d", "13 shillings, 4 pence", "160 d")) == "160"
+  expect values(system, "2 li 1d ob") == "481 1/2"
+  expect values(system, each("0d", "04d", "1000000d", "-4d", "1,200d")) == ""
+}

@@ -33,6 +33,7 @@ fn variables_of(rule: Rule, classes: [Frozen<Reach>], units: [Fraction]) -> List
 fn reach_of_form(form: Form, classes: [Frozen<Reach>]) -> Frozen<Reach> {
   match form {
     :word(word) => any_of(word.senses.map(sense => within(span.single(sense.amount))))
+    :figures(range) => within(span.stepping(range.low, range.high, fraction.whole(1)))
     :rule(rule) => any_of(rule.unit_choices.map(units => {
       variables = variables_of(rule, classes, units.values())
       if rule.formula is :variable(index) { return variables[index] }

@@ -74,6 +74,7 @@ fn Writer.write_class(edit self, system: Grammar, class: Size, value: Fraction) 
       ) {
         texts.add(word.spellings[0].text)
       }
+      :figures(range) => if range.has(value) { texts.add(value.text()) }
       :rule(rule) => texts.extend(@write_rule(system, rule, value))
     }
   }

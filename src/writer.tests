@@ -42,10 +42,18 @@ test "an ambiguous phrase is given if there's no other" {
 }
 
 test "each sample has a clear phrase for every number up to 250" {
-  system = samples.system(each("scores", "english", "danish", "latin"))
+  system = samples.system(each("scores", "english", "danish", "latin", "sterling"))
   for number in 1..=250 {
     [text] = texts(system, "{number}") else panic("a number has no phrase")
     readings = reader.analyze(system, text).readings
     expect readings.size > 0 and readings.all(found => found.amount == fraction.whole(number))
   }
+}
+
+expect texts(samples.system("sterling"), "1000.75") == ["4 li 3s 4d ob qa"]
+
+test "figures that run together still read back" {
+  system = grammar_file.parse("joined", "[f]\n0..99\n[number]\n<a:f><b:f> = a * 60 + b if b < 60")
+  expect texts(system, "71") == ["111"]
+  expect texts(system, "0") == ["00"]
 }
