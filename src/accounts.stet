@@ -1,0 +1,71 @@
+// Parses a text file, which has lists with stated totals. README.md describes the format.
+import unicode
+import ./fraction { Fraction }
+import ./grammar { Grammar }
+import ./letters
+import ./reader
+import ./source { Line, Mistake, Section }
+import ./usage { Usage }
+
+// A value that a phrase has, so long as its words mean what the usage says.
+pub data Possibility { amount: Fraction, usage: Usage }
+
+pub data Entry { line: Int, phrase: Text, possibilities: List<Possibility> }
+
+// A list and its stated total.
+pub data Account { title: Text, entries: List<Entry>, total: Entry }
+
+// A text whose phrases haven't been read, since its `let` lines have to go into the system first.
+pub data Document { lets: List<Line>, sections: List<Section> }
+
+pub fn parse(file_name: Str, contents: Str) -> Document {
+  outline = source.outline(file_name, contents)
+  lets = outline.preamble.map(line => {
+    text = line.text.strip_prefix("let ")
+      else fail line.mistake("expected \"let WORD = VALUES\" or a heading such as [Rents]")
+
+    Line { ..line, text }
+  })
+
+  // With no totals, any value would fit.
+  if outline.sections.is_empty() {
+    fail Mistake { place: file_name, message: "there's no list to test" }
+  }
+
+  Document { lets, sections: outline.sections }
+}
+
+fn is_total(line: Line) -> Bool {
+  line.text.cut_last(':') is (label, some(_)) and letters.key(unicode.trim(label)) == "total"
+}
+
+fn read_entry(system: Grammar, line: Line) -> Entry {
+  (before, after) = line.text.cut_last(':')
+  phrase = unicode.trim(after else before)
+  analysis = reader.analyze(system, phrase)
+  var possibilities =
+    analysis.readings.map(each => Possibility { amount: each.amount, usage: each.usage })
+  if possibilities.is_empty() {
+    // A typo has to stop the test. It isn't evidence against the candidates.
+    amount = fraction.parse(phrase) else fail line.mistake(analysis.complaint(phrase))
+    possibilities.push(Possibility { amount, usage: Usage() })
+  }
+
+  Entry { line: line.number, phrase, possibilities }
+}
+
+fn read_account(system: Grammar, section: Section) -> Account {
+  [total] = section.lines.filter(line => is_total(line))
+    else fail section.heading.mistake("[{section.name}] needs exactly one line \"total: PHRASE\"")
+
+  entries = section.lines.filter(line => not is_total(line)).map(line => read_entry(system, line))
+  if entries.is_empty() {
+    fail section.heading.mistake("[{section.name}] has nothing to add up")
+  }
+
+  Account { title: section.name, entries, total: read_entry(system, total) }
+}
+
+pub fn Document.read(self, system: Grammar) -> List<Account> {
+  @sections.map(section => read_account(system, section))
+}

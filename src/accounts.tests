@@ -1,0 +1,31 @@
+import ./samples
+
+fn describe(entry: Entry) -> Text {
+  entry.possibilities.map(each => each.amount.text()).join(" or ")
+}
+
+fn summary(contents: Str) -> Text {
+  system = samples.system("scores")
+  found = parse("f", contents).read(system) catch mistake {
+    return "{mistake.place}: {mistake.message}"
+  }
+
+  found
+    .map(each => "{each.title}: {each.entries.map(describe).join(" + ")} = {describe(each.total)}")
+    .join("; ")
+}
+
+expect summary("[A]\nfolio 2: cod: a hundred\n2 1/2\nTotal : ten\n[B]\ntotal: 1\none")
+  == "A: 100 or 120 + 2 1/2 = 10; B: 1 = 1"
+
+expect parse("f", "let hundred = 112\n[A]").lets.map(line => line.text) == ["hundred = 112"]
+
+expect summary("# nothing") == "f: there's no list to test"
+expect summary("one\n[A]") == `f:1: expected "let WORD = VALUES" or a heading such as [Rents]`
+expect summary("[A]\ntotal: none") == "f:1: [A] has nothing to add up"
+
+expect summary(each("[A]\none", "[A]\none\ntotal: one\ntotal: two"))
+  == `f:1: [A] needs exactly one line "total: PHRASE"`
+
+expect summary("[A]\ntwo scone\ntotal: 40")
+  == `f:2: can't read "two scone": nothing fits at "scone"`
