@@ -57,14 +57,15 @@ pub data Grammar {
   start: Size,  // The class of whole phrases.
 }
 
-// Every way to settle the meanings of the chosen words, and of the words that they're built on.
-pub fn Grammar.usages(self, is_chosen: fn(Word) -> Bool) -> List<Usage> {
-  var choices = List<List<Frozen<Reading>>>()
-  for class in @classes {
-    for form in class.forms {
-      if form is :word(word) and is_chosen(word) { choices.push(word.senses) }
-    }
-  }
+pub fn Grammar.words(self) -> List<Word> {
+  @classes.flat_map(class => class.forms.filter_map(form => if form is :word(word) {
+    word
+  } else {
+    none
+  }))
+}
 
-  selections(choices).map(selection => selection.usage)
+// Every way to settle the meanings of these words, and of the words that they're built on.
+pub fn usages(words: [Word]) -> List<Usage> {
+  selections(words.map(word => word.senses)).map(selection => selection.usage)
 }

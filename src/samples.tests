@@ -4,7 +4,9 @@ import ./grammar_file
 
 pub const system_files = embed "../systems/"
 
-pub fn system(name: Str) -> Grammar {
+pub fn system_text(name: Str) -> Text {
   (_, contents) = system_files.first_where(file => file.0 == "{name}.txt") else panic("no sample")
-  grammar_file.parse(name, contents.utf8_lossy())
+  contents.utf8_lossy()
 }
+
+pub fn system(name: Str) -> Grammar { grammar_file.parse(name, system_text(name)) }

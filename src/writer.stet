@@ -123,7 +123,7 @@ pub fn phrases(system: Grammar, number: Fraction, count: Count) -> List<Phrase> 
   var clear = List<Phrase>(), ambiguous = List<Phrase>(), seen = Set<Text>()
 
   // The empty usage comes first, to try doing without the words that have several meanings.
-  var usages = [Usage()] + system.usages(_ => true)
+  var usages = [Usage()] + grammar.usages(system.words())
   usages.dedup()
   for chosen in usages {
     for text in drafts_for(system, number, chosen, count) {

@@ -1,0 +1,120 @@
+// Tries each candidate meaning of the disputed words against a text's totals.
+import ./accounts { Account, Entry }
+import ./fraction { Fraction }
+import ./grammar { Grammar, Word }
+import ./source { Mistake }
+import ./tally { Choices, Tally }
+import ./usage { Usage }
+
+// Whether the entry can mean this value, when words are used this way.
+spec fn can_mean(entry: Entry, value: Fraction, candidate: Usage) -> Bool {
+  any each in entry.possibilities { each.amount == value and candidate.settles(each.usage) }
+}
+
+// Whether the tally has a value for every line of the list, all under the same candidate.
+spec fn is_tally_of(counted: Tally, account: Account, candidate: Usage) -> Bool {
+  counted.entries.size == account.entries.size
+    and can_mean(account.total, counted.total, candidate)
+    and every at in 0..account.entries.size {
+      can_mean(account.entries[at], counted.entries[at], candidate)
+    }
+}
+
+// What a candidate makes of one list.
+pub type Finding =
+  | exact(Tally)
+  | off(nearest: Tally)
+  | unreadable(Entry)  // The candidate breaks a condition that this phrase needs.
+
+spec fn shows_exact(finding: Finding, account: Account, candidate: Usage) -> Bool {
+  finding is :exact(counted) and is_tally_of(counted, account, candidate) and counted.adds_up()
+}
+
+// The entry's values under the candidate. Two readings may have the same one.
+pub fn values_of(entry: Entry, candidate: Usage) -> List<Fraction> {
+  claim every value in result { can_mean(entry, value, candidate) }
+
+  entry.possibilities.filter(each => candidate.settles(each.usage)).map(each => each.amount)
+}
+
+fn examine(account: Account, candidate: Usage) -> Finding {
+  claim if result is :exact(_) { shows_exact(result, account, candidate) }
+
+  var entries = List<Choices>()
+  for at, entry in account.entries {
+    invariant entries.size == at
+    invariant every done in 0..at {
+      every value in entries[done] { can_mean(account.entries[done], value, candidate) }
+    }
+
+    values = values_of(entry, candidate)
+    if values.is_empty() { return :unreadable(entry) }
+    entries.push(values)
+  }
+
+  totals = values_of(account.total, candidate)
+  if totals.is_empty() { return :unreadable(account.total) }
+  counted = tally.closest(entries, totals)
+  if counted.is_exact() { :exact(counted) } else { :off(counted) }
+}
+
+pub type Trial {
+  pub readonly candidate: Usage,
+  pub readonly findings: List<Finding>,  // One for each list.
+  pub readonly is_accepted: Bool,
+}
+
+spec fn Trial.shows_every_total(self, lists: [Account]) -> Bool {
+  @findings.size == lists.size
+    and every at in 0..lists.size { shows_exact(@findings[at], lists[at], @candidate) }
+}
+
+fn try_candidate(lists: [Account], candidate: Usage) -> Trial {
+  claim result.candidate == candidate
+  claim result.is_accepted == result.shows_every_total(lists)
+
+  findings = lists.map(account => examine(account, candidate))
+  Trial { candidate, findings, is_accepted: findings.all(finding => finding is :exact(_)) }
+}
+
+// The defining lines of the words whose meaning matters to some phrase.
+fn words_in_question(lists: [Account]) -> Set<Int> {
+  var lines = Set<Int>()
+  for account in lists {
+    for entry in account.entries + [account.total] {
+      for each in entry.possibilities {
+        lines.extend(each.usage.meanings.map(meaning => meaning.line))
+      }
+    }
+  }
+
+  lines
+}
+
+fn candidates(system: Grammar, lists: [Account]) -> List<Usage> {
+  in_question = words_in_question(lists)
+
+  // Every value of an unused word would be accepted, on no evidence.
+  for word in system.words() {
+    if word.redefined_at is some(place) and not in_question.has(word.line) {
+      fail Mistake {
+        place,
+        message: "no phrase in the text depends on \"{word.spellings[0].text}\"",
+      }
+    }
+  }
+
+  grammar.usages(system.words().filter(word => in_question.has(word.line)))
+}
+
+// Returns a trial for each combination of meanings of the words that the text depends on.
+pub fn trials(system: Grammar, lists: [Account]) -> List<Trial> {
+  // A disputed value is accepted only if every supplied total comes out exactly.
+  claim if succeeds {
+    every trial in result {
+      if trial.is_accepted { trial.shows_every_total(lists) }
+    }
+  }
+
+  candidates(system, lists).map(candidate => try_candidate(lists, candidate))
+}

@@ -1,0 +1,94 @@
+import ./grammar_file
+import ./samples
+
+fn trials_of(system_name: Str, contents: Str) -> List<Trial> {
+  document = accounts.parse("text", contents)
+  system = grammar_file.parse(system_name, samples.system_text(system_name), document.lets)
+  trials(system, document.read(system))
+}
+
+fn accepted(contents: Str, system_name: Str = "scores") -> List<Text> {
+  trials_of(system_name, contents)
+    .filter(trial => trial.is_accepted)
+    .map(trial => trial.candidate.text())
+}
+
+const needs_120 = "[long]\nfour score\ntwo score\ntotal: a hundred\n"
+const needs_100 = "[short]\nfour score\na score\ntotal: a hundred\n"
+const needs_neither = "[either]\na hundred\na hundred\ntotal: two hundred\n"
+
+expect accepted(needs_120) == ["hundred = 120"]
+expect accepted(needs_neither) == ["hundred = 100", "hundred = 120"]
+expect accepted(needs_neither + needs_100) == ["hundred = 100"]
+
+test "one meaning has to serve every list, and every line of a list" {
+  expect accepted(each(needs_120 + needs_100, needs_100 + needs_120)) == []
+  expect accepted("[mixed]\na hundred\na hundred\ntotal: 220") == []
+  expect accepted("[nested]\na thousand\na hundred\ntotal: 1120") == []
+}
+
+test "errors in two lists don't cancel, and a half isn't rounded away" {
+  expect accepted("[a]\na hundred\ntotal: 121\n[b]\na hundred\ntotal: 119") == []
+  expect accepted("[a]\na hundred and a half\ntotal: six score") == []
+}
+
+test "a word is tested through the units that are built on it" {
+  expect accepted("let dozen = 12 or 13\n[a]\na gross\ntotal: 156") == ["dozen = 13"]
+}
+
+test "any reading of an entry or a total may be the one that's meant" {
+  expect accepted("[a]\ntwo less than four score\n42\ntotal: a hundred") == ["hundred = 120"]
+  expect accepted("[a]\nhalf hundred\n28\ntotal: two less than four score") == ["hundred = 100"]
+}
+
+test "two disputed words are tried in every combination" {
+  text = "let dozen = 12 or 13\n[a]\na hundred\na dozen\ntotal: 133"
+  expect trials_of("scores", text).size == 4
+  expect accepted(text) == ["dozen = 13, hundred = 120"]
+}
+
+test "a candidate under which a phrase has no reading is rejected" {
+  [short, long] =
+    trials_of("scores", "[a]\na hundred and five score and ten\ntotal: 210") else panic("two")
+  expect short.findings is [:unreadable(_)] and not short.is_accepted
+  expect long.findings is [:off(_)]
+}
+
+expect accepted("let gross = 144 or 156\n{needs_120}") fails Mistake {
+  place: "text:1",
+  message: `no phrase in the text depends on "gross"`,
+}
+
+type Marks = Int where 1 <= it <= 3
+type Shillings = Int where 1 <= it <= 9
+type Payment { marks: Marks, shillings: Shillings }
+type Roll { first: Payment, second: Payment, total: Payment }
+type Rolls = List<Roll> where 1 <= it.size <= 2
+
+fn Payment.phrase(self) -> Text { "{@marks} marks {@shillings}s" }
+fn Payment.worth(self, mark: Int) -> Int { @marks * mark + @shillings }
+
+fn check_rolls(rolls: Rolls) {
+  var text = "let mark = 10 shillings or 11 shillings or 12 shillings\n"
+  for roll in rolls {
+    text.add(
+      "[roll]\n{roll.first.phrase()}\n{roll.second.phrase()}\ntotal: {roll.total.phrase()}\n"
+    )
+  }
+
+  fitting = [10, 11, 12].filter(mark => {
+    rolls.all(roll => roll.first.worth(mark) + roll.second.worth(mark) == roll.total.worth(mark))
+  })
+
+  expect accepted(text, "sterling") == fitting.map(mark => "mark = {mark * 12}")
+}
+
+test "exactly the values that fit by plain arithmetic are accepted" (rolls: Rolls) {
+  check_rolls(rolls)
+}
+
+test "a total that carries shillings into a mark tells the candidates apart" {
+  first = Payment { marks: 1, shillings: 9 }
+  second = Payment { marks: 1, shillings: each(1..10) }
+  check_rolls([Roll { first, second, total: Payment { marks: 3, shillings: each(1..10) } }])
+}
