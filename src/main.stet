@@ -3,6 +3,8 @@ import cli
 import io
 import printf
 import system
+import ./accounts
+import ./dispute
 import ./drawing
 import ./fraction { Fraction }
 import ./grammar { Grammar }
@@ -10,6 +12,7 @@ import ./grammar_file
 import ./reader
 import ./reading { Reading }
 import ./source { Line, Mistake }
+import ./verdict
 import ./writer
 
 // Reads and builds number phrases in the counting system that a file describes.
@@ -24,6 +27,7 @@ type Command =
   // build a phrase for a number such as 78 or 2 1/2
   | say(system: cli.File, number: Words, Wording)
   | convert(from: cli.File, to: cli.File, phrase: Words, Wording)  // put a phrase in another system
+  | test(system: cli.File, text: cli.File)  // find the meanings that make a text's totals come out
 
 data Wording {
   count: writer.Count = 1,  // how many phrases to give
@@ -81,7 +85,17 @@ fn convert(readings: [Frozen<Reading>], target: Grammar, count: writer.Count) {
   }
 }
 
-fn run(options: Options) {
+// Returns whether any candidate was accepted.
+fn test_text(system_file: cli.File, text_file: cli.File, lets: [Line]) -> Bool {
+  document = accounts.parse(text_file.text(), io.read_text(text_file.path()))
+  counting = load_system(system_file, document.lets + lets)
+  lists = document.read(counting)
+  trials = dispute.trials(counting, lists)
+  print(verdict.report(lists, trials))
+  trials.any(trial => trial.is_accepted)
+}
+
+fn run(options: Options) -> u8 {
   lets = options.lets.map(text => Line { place: "--let", number: 0, text })
   match options.command {
     :read(file, words) =>
@@ -90,7 +104,10 @@ fn run(options: Options) {
     :say(file, words, wording) => say(load_system(file, lets), words, wording.count)
     :convert(from, to, words, wording) =>
       convert(readings_of(load_system(from, lets), words), load_system(to, []), wording.count)
+    :test(file, text) => if not test_text(file, text, lets) { return 1 }
   }
+
+  0
 }
 
 fn report_error(exit_code: u8, message: Str) -> u8 {
@@ -100,12 +117,10 @@ fn report_error(exit_code: u8, message: Str) -> u8 {
 fn main() -> u8 {
   options = cli.read<Options>("workbook") catch e { return cli.report(e) }
   run(options) catch failure {
-    return match failure {
+    match failure {
       Unanswerable(question) => report_error(1, question.message)
       Mistake(mistake) => report_error(2, "{mistake.place}: {mistake.message}")
       io.Error(reason) => report_error(2, "{reason}")
     }
   }
-
-  0
 }

@@ -5,6 +5,7 @@ import ./samples
 fn with_samples(scene: fn()) {
   scenarios.run(main, autostart: false, () => {
     for (name, contents) in samples.system_files { write_file(name, contents) }
+    for (name, contents) in samples.text_files { write_file(name, contents) }
     scene()
   })
 }
@@ -114,5 +115,53 @@ test "--let changes a word, and the units that are built on it" with scenarios {
     write_file("twins", "[number]\nthird = 3\nthird = 1/3")
     expect run_command("read twins third --let third=4")
       == complains(2, `--let: the system defines "third" more than once`)
+  })
+}
+
+test "test reports every candidate against every list" with scenarios {
+  with_samples(() => {
+    expect run_command("test scores.txt herring.txt") == prints("""
+      hundred = 100: doesn't fit
+        Herring: adds up to 608, which is 10 over the stated 598
+          taking "two less than four twenties" on line 7 as 78
+        Cod: adds up to 336, as stated
+
+      hundred = 112: doesn't fit
+        Herring: adds up to 662, which is 4 over the stated 658
+          taking "two less than four twenties" on line 7 as 78
+        Cod: adds up to 372, as stated
+
+      hundred = 120: fits
+        Herring: adds up to 698, as stated
+          taking "two less than four twenties" on line 7 as 78
+        Cod: adds up to 396, as stated
+
+      Accepted: hundred = 120
+      """)
+  })
+}
+
+test "test takes --let over the text's candidates, and exits with 1 if none fits" with scenarios {
+  with_samples(() => {
+    report = """
+      mark = 120: doesn't fit
+        Michaelmas: adds up to 420, which is 100 short of the stated 520
+
+      Nothing fits every total.
+      """
+    expect run_command("test sterling.txt rents.txt --let mark=120")
+      == CommandResult { ..prints(report), exit_code: 1 }
+  })
+}
+
+test "test checks a text that has no disputed word" with scenarios {
+  with_samples(() => {
+    write_file("plain", "[Eggs]\nhalf dozen\nsix\ntotal: a dozen")
+    expect run_command("test scores.txt plain") == prints("""
+      the text as written: fits
+        Eggs: adds up to 12, as stated
+
+      Accepted: the text as written
+      """)
   })
 }

@@ -13,3 +13,6 @@ expect_line() {
 
 expect_line '78 = 4 × 20 - 2' read "$project/systems/scores.txt" two less than four twenties
 expect_line '└─ dozen = 12' draw "$project/systems/scores.txt" three dozen
+expect_line 'duodeoctoginta' say "$project/systems/latin.txt" 78
+expect_line '  fifty' convert "$project/systems/danish.txt" "$project/systems/english.txt" halvtreds
+expect_line 'Accepted: mark = 160' test "$project/systems/sterling.txt" "$project/texts/rents.txt"

@@ -1,0 +1,59 @@
+// Reports how each candidate fared against a text.
+import ./accounts { Account, Entry }
+import ./dispute { Finding, Trial }
+import ./fraction { Fraction }
+import ./tally { Tally }
+import ./usage { Usage }
+
+fn choice_made(entry: Entry, value: Fraction, candidate: Usage) -> Text? {
+  if dispute.values_of(entry, candidate).all(other => other == value) { return none }
+  "    taking \"{entry.phrase}\" on line {entry.line} as {value}"
+}
+
+// Says which reading was taken for each phrase that the candidate leaves ambiguous.
+fn choices_made(account: Account, counted: Tally, candidate: Usage) -> List<Text> {
+  var lines = List<Text>()
+  values = counted.entries + [counted.total]
+  for at, entry in account.entries + [account.total] {
+    if choice_made(entry, values[at], candidate) is some(line) { lines.push(line) }
+  }
+
+  lines
+}
+
+fn describe(account: Account, finding: Finding, candidate: Usage) -> List<Text> {
+  (outcome, choices) = match finding {
+    :exact(counted) =>
+      ("adds up to {counted.total}, as stated", choices_made(account, counted, candidate))
+    :off(counted) => (discrepancy(counted), choices_made(account, counted, candidate))
+    :unreadable(entry) => ("\"{entry.phrase}\" on line {entry.line} has no reading", List<Text>())
+  }
+
+  ["  {account.title}: {outcome}"] + choices
+}
+
+fn discrepancy(counted: Tally) -> Text {
+  sum = counted.sum()
+  direction = if sum.is_below(counted.total) { "short of" } else { "over" }
+  "adds up to {sum}, which is {sum.distance(counted.total)} {direction} the stated {counted.total}"
+}
+
+fn name_of(trial: Trial) -> Text {
+  if trial.candidate.meanings.is_empty() { "the text as written" } else { trial.candidate.text() }
+}
+
+pub fn report(lists: [Account], trials: [Trial]) -> List<Text> {
+  var lines = List<Text>()
+  for trial in trials {
+    lines.push("{name_of(trial)}: {if trial.is_accepted { "fits" } else { "doesn't fit" }}")
+    for at, account in lists {
+      lines.append(describe(account, trial.findings[at], trial.candidate))
+    }
+
+    lines.push("")
+  }
+
+  accepted = trials.filter(trial => trial.is_accepted).map(trial => "Accepted: {name_of(trial)}")
+  if accepted.is_empty() { lines.push("Nothing fits every total.") }
+  lines + accepted
+}
