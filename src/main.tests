@@ -48,6 +48,18 @@ test "draw shows the parts, and the units inside them" with scenarios {
   })
 }
 
+test "draw keeps the gaps that were typed between joined parts" with scenarios {
+  with_samples(() => {
+    expect run_command("draw danish.txt halvtred-sinds-tyve") == prints("""
+      Reading 1 of 1
+      halvtred sinds tyve = 2 1/2 × 20 = 50
+      ├─ halvtred = 3 - 1/2 = 2 1/2
+      │  └─ tred = 3
+      └─ tyve = 20
+      """)
+  })
+}
+
 test "a phrase with no reading exits with 1, and bad input with 2" with scenarios {
   with_samples(() => {
     expect run_command("read scores.txt four scone")

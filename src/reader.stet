@@ -63,15 +63,22 @@ fn Reader.match_figures(edit self, range: Figures, at: Size) -> List<Match> {
   matches
 }
 
+// Keeps a gap that was typed where the pattern has none, so that "13 shillings" isn't run together.
+fn Reader.joined(self, from: Progress, next: Str) -> Text {
+  was_typed = not from.text.is_empty() and @after_gap(from.end) > from.end
+  gap = if was_typed and not letters.key(next).starts_with(" ") { " " } else { "" }
+  "{from.text}{gap}{next}"
+}
+
 fn Reader.advance(edit self, system: Grammar, from: Progress, piece: Piece) -> List<Progress> {
   match piece {
     :literal(spelling) => {
       end = @match_key(spelling.key, from.end) else return []
-      [Progress { end, text: from.text + spelling.text, parts: from.parts }]
+      [Progress { end, text: @joined(from, spelling.text), parts: from.parts }]
     }
     :slot(class) => @match_class(system, class, from.end).filter_map(found => {
       parts = try from.parts.adding(found.reading)
-      Progress { end: found.end, text: from.text + found.reading.text, parts }
+      Progress { end: found.end, text: @joined(from, found.reading.text), parts }
     })
   }
 }

@@ -45,7 +45,7 @@ halv<ordinal stem> = ordinal stem - 1/2
 <score>
 tredive = 30
 fyrre | fyrretyve = 40
-<scores>sindstyve = scores * tyve
+<scores>sinds<score> = scores * score
 <scores>s = scores * tyve
 
 [tens]
