@@ -57,3 +57,36 @@ test "figures that run together still read back" {
   expect texts(system, "71") == ["111"]
   expect texts(system, "0") == ["00"]
 }
+
+// Pieces of spelling that case, accents or gaps could make awkward to join.
+table Fragment | text: Str {
+  plain        | "e"
+  accented     | "É"
+  mark         | "\u{323}"
+  sharp_s      | "ß"
+  sigma        | "ς"
+  hangul       | "한"
+  space        | " "
+  hyphen       | "-"
+  figure       | "0"
+}
+
+type Fragments = List<Fragment> where it.size <= 3
+
+fn spelled(fragments: Fragments) -> Text { fragments.map(fragment => fragment.text).join("") }
+
+test "a phrase reads back however its parts are spelled" (word: Fragments, link: Fragments) {
+  contents = "[w]\n{spelled(word)} = 1\n[number]\n<a:w>{spelled(link)}<b:w> = a + b"
+  system = grammar_file.parse("odd", contents) catch _ { return }
+  expect texts(system, "2").size == 1
+}
+
+test "a damaged system is refused, or else still works" (position: u16, new_byte: u8?) {
+  var bytes = samples.system_text("sterling").into_bytes()
+  index = Int(position) % bytes.size
+  if new_byte is some(byte) { bytes[index] = byte } else { _ = bytes.remove(index) }
+  system = grammar_file.parse("damaged", bytes.utf8_lossy()) catch _ { return }
+  for text in texts(system, "253") {
+    expect reader.analyze(system, text).readings.any(found => found.amount == fraction.whole(253))
+  }
+}

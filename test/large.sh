@@ -1,0 +1,32 @@
+#!/bin/sh
+# Runs the built program, $PROGRAM, on inputs far larger than a class would use.
+set -eu
+systems=$(dirname "$0")/../systems
+
+# The largest number of the largest sample, there and back.
+"$PROGRAM" say "$systems/english.txt" 999999999999999.5 > phrase
+"$PROGRAM" read "$systems/english.txt" "$(cat phrase)" > out
+grep -q '^999999999999999 1/2 = ' out
+
+# A list of 20,000 entries, and 500 more that each have two readings.
+{
+  echo '[Long]'
+  yes 'two hundred and four score and seven' | head -n 20000
+  yes 'two less than four twenties' | head -n 500
+  echo "total: $((20000 * 327 + 300 * 78 + 200 * 40))"
+} > text
+"$PROGRAM" test "$systems/scores.txt" text > out
+[ "$(grep Accepted out)" = 'Accepted: hundred = 120' ]
+
+# Ten words can be bracketed in 4,862 ways, and each is shown.
+{
+  printf '[level0]\none = 1\n'
+  for level in 1 2 3 4 5 6 7 8 9; do
+    below=level$((level - 1))
+    printf '%s\n' "[level$level]" "<$below>" "<a:$below> <b:$below> = a + b"
+  done
+  printf '[number]\n<level9>\n'
+} > system
+"$PROGRAM" read system one one one one one one one one one one > out
+[ "$(wc -l < out)" -eq 4862 ]
+[ "$(LC_ALL=C sort -u out | wc -l)" -eq 4862 ]
