@@ -18,3 +18,23 @@
 5. Nothing is ever rounded, however large the number or small the fraction.
 6. A word means one thing at a time, and the units that are built on it follow that meaning.
 7. I'm told that a system has no phrase for a number only if it has none.
+
+## Other rules that a user would notice
+
+- Case doesn't count in a phrase, nor does how an accent was typed. Accents themselves do.
+- Spaces, hyphens and commas between words are alike, so figures take no thousands separator.
+- Joined parts may be typed apart, but separate words may not be joined.
+- No word or part of a phrase is below zero: "five less than two" has no reading.
+- Readings with the same value but different structures are all shown. The smallest value is first.
+- `say` looks for a phrase with one value among the first 20 that it finds (or `-n`, if that's more)
+  for each choice of meanings. It first tries to do without the words that have several meanings.
+- A spelling may be defined twice, as "third" for 3 and for 1/3. Those are two words, and neither can
+  then be disputed or named in a later formula.
+- A rule's formula has to use each of its slots.
+- `--let` overrides a text's `let`, which overrides the system. Its formula can name only words that
+  the system defines above that word.
+- `test` tries every combination of meanings of the words that the text depends on.
+- `test` rejects a candidate under which a phrase has no reading. If the phrase has none under any
+  candidate, that's a mistake in the text, and so is disputing a word that no phrase depends on.
+- An entry in figures is taken as a plain decimal number only if the system can't read it.
+- When a list doesn't add up, the report shows the readings that come nearest.

@@ -51,7 +51,7 @@ pub fn phrases(found: [Phrase]) -> List<Text> {
   var lines = List<Text>()
   for phrase in found {
     lines.push(phrase.text)
-    if phrase.misreadings().is_empty() { continue }
+    if phrase.readings.size == 1 { continue }
     for root in phrase.readings { lines.push("  reads as {summary(root)}") }
   }
 

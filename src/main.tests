@@ -84,6 +84,9 @@ test "say builds phrases, and shows all the readings of an ambiguous one" with s
         reads as 100, where hundred = 100
         reads as 120, where hundred = 120
       """)
+    write_file("twofold", "[d]\ntwo = 2\n[number]\n<a:d> <b:d> = a + b\n<a:d> <b:d> = a * b")
+    expect run_command("say twofold 4")
+      == prints("two two\n  reads as 4 = 2 + 2\n  reads as 4 = 2 × 2")
     expect run_command("say latin.txt 0") == complains(1, "the system has no phrase for 0")
     expect run_command("say latin.txt -3")
       == complains(2, "-3: expected a number from 0 up, such as 78, 2.5 or 2 1/2")

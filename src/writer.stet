@@ -103,7 +103,7 @@ fn confirm(system: Grammar, text: Str, number: Fraction) -> Phrase {
 }
 
 // The readings in which a reader would take the phrase for another number.
-pub fn Phrase.misreadings(self) -> List<Frozen<Reading>> {
+fn Phrase.misreadings(self) -> List<Frozen<Reading>> {
   @readings.filter(found => found.amount != @number)
 }
 

@@ -2,7 +2,7 @@
 # twenty", where half third is two and half of the third. Today it's shortened to halvtreds.
 
 [digit]
-en | én | et = 1
+en | én = 1
 to = 2
 tre = 3
 fire = 4
