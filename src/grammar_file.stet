@@ -43,7 +43,20 @@ fn parse_spelling(line: Line, text: Str) -> Spelling {
     fail line.mistake("a spelling can't begin with a combining mark")
   }
 
-  Spelling(text)
+  // Printing would replace these characters, and then the printed phrase wouldn't read back.
+  var printable = ""
+  for letter in text.chars {
+    if not letter.is_unsafe_to_print() {
+      printable.push_char(letter)
+    } else if letter.is_space() {
+      printable.push(' ')
+    } else {
+      code = Int(letter).hex(4).upper_ascii()
+      fail line.mistake("a spelling can't have the invisible character U+{code}")
+    }
+  }
+
+  Spelling(printable)
 }
 
 fn Builder.senses_of(self, line: Line, name: Str) -> List<Frozen<Reading>> {

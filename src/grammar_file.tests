@@ -34,6 +34,7 @@ test "mistakes in words" {
     ("one | = 1", "f:2: a spelling is missing"),
     ("-teen = 10", `f:2: "-teen" can't begin or end with a hyphen or a comma`),
     ("\u{301}a = 1", "f:2: a spelling can't begin with a combining mark"),
+    ("one\u{200f} = 1", "f:2: a spelling can't have the invisible character U+200F"),
     ("one = 1 +", "f:2: expected a number or a name at the end"),
     ("one = 1 if 1 < 2", `f:2: only a line with slots takes "if"`),
     ("debt = 1 - 2", `f:2: "debt" would be -1, which is below zero`),

@@ -94,6 +94,14 @@ test "say builds phrases, and shows all the readings of an ambiguous one" with s
   })
 }
 
+test "a phrase reads back as it's printed, even if its pattern has a tab" with scenarios {
+  with_samples(() => {
+    write_file("tabbed", "[d]\none\t= 1\n[number]\n<a:d>\t<b:d>\t= a + b")
+    expect run_command("say tabbed 2") == prints("one one")
+    expect run_command("read tabbed one one") == prints("2 = 1 + 1")
+  })
+}
+
 test "convert expresses each reading in the other system" with scenarios {
   with_samples(() => {
     expect run_command("convert scores.txt danish.txt two less than four twenties") == prints("""

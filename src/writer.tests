@@ -1,3 +1,4 @@
+import printf
 import ./grammar_file
 import ./samples
 
@@ -69,6 +70,8 @@ table Fragment | text: Str {
   space        | " "
   hyphen       | "-"
   figure       | "0"
+  tab          | "\t"
+  direction    | "\u{200f}"
 }
 
 type Fragments = List<Fragment> where it.size <= 3
@@ -78,7 +81,9 @@ fn spelled(fragments: Fragments) -> Text { fragments.map(fragment => fragment.te
 test "a phrase reads back however its parts are spelled" (word: Fragments, link: Fragments) {
   contents = "[w]\n{spelled(word)} = 1\n[number]\n<a:w>{spelled(link)}<b:w> = a + b"
   system = grammar_file.parse("odd", contents) catch _ { return }
-  expect texts(system, "2").size == 1
+  [text] = texts(system, "2") else panic("2 has one phrase")
+  printed = printf.replace_control_chars(text)
+  expect reader.analyze(system, printed).readings.any(found => found.amount == fraction.whole(2))
 }
 
 test "a damaged system is refused, or else still works" (position: u16, new_byte: u8?) {
