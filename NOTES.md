@@ -38,5 +38,6 @@
 - `test` tries every combination of meanings of the words that the text depends on.
 - `test` rejects a candidate under which a phrase has no reading. If the phrase has none under any
   candidate, that's a mistake in the text, and so is disputing a word that no phrase depends on.
-- An entry in figures is taken as a plain decimal number only if the system can't read it.
+- An entry in figures is taken as a plain decimal number only if the system can't read it under the
+  candidate that's being tried.
 - When a list doesn't add up, the report shows the readings that come nearest.

@@ -10,7 +10,12 @@ import ./usage { Usage }
 // A value that a phrase has, so long as its words mean what the usage says.
 pub data Possibility { amount: Fraction, usage: Usage }
 
-pub data Entry { line: Int, phrase: Text, possibilities: List<Possibility> }
+pub data Entry {
+  line: Int,
+  phrase: Text,
+  possibilities: List<Possibility>,
+  plain_number: Fraction?,  // Its value under a candidate that leaves it no possibility.
+}
 
 // A list and its stated total.
 pub data Account { title: Text, entries: List<Entry>, total: Entry }
@@ -43,15 +48,16 @@ fn read_entry(system: Grammar, line: Line) -> Entry {
   (before, after) = line.text.cut_last(':')
   phrase = unicode.trim(after else before)
   analysis = reader.analyze(system, phrase)
-  var possibilities =
+  possibilities =
     analysis.readings.map(each => Possibility { amount: each.amount, usage: each.usage })
-  if possibilities.is_empty() {
-    // A typo has to stop the test. It isn't evidence against the candidates.
-    amount = fraction.parse(phrase) else fail line.mistake(analysis.complaint(phrase))
-    possibilities.push(Possibility { amount, usage: Usage() })
+  plain_number = fraction.parse(phrase)
+
+  // A typo has to stop the test. It isn't evidence against the candidates.
+  if possibilities.is_empty() and plain_number is none {
+    fail line.mistake(analysis.complaint(phrase))
   }
 
-  Entry { line: line.number, phrase, possibilities }
+  Entry { line: line.number, phrase, possibilities, plain_number }
 }
 
 fn read_account(system: Grammar, section: Section) -> Account {

@@ -1,6 +1,7 @@
 import ./samples
 
 fn describe(entry: Entry) -> Text {
+  if entry.plain_number is some(number) { return number.text() }
   entry.possibilities.map(each => each.amount.text()).join(" or ")
 }
 

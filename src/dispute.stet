@@ -8,7 +8,11 @@ import ./usage { Usage }
 
 // Whether the entry can mean this value, when words are used this way.
 spec fn can_mean(entry: Entry, value: Fraction, candidate: Usage) -> Bool {
-  any each in entry.possibilities { each.amount == value and candidate.settles(each.usage) }
+  if entry.possibilities.any(each => candidate.settles(each.usage)) {
+    any each in entry.possibilities { each.amount == value and candidate.settles(each.usage) }
+  } else {
+    entry.plain_number == value
+  }
 }
 
 // Whether the tally has a value for every line of the list, all under the same candidate.
@@ -33,8 +37,13 @@ spec fn shows_exact(finding: Finding, account: Account, candidate: Usage) -> Boo
 // The entry's values under the candidate. Two readings may have the same one.
 pub fn values_of(entry: Entry, candidate: Usage) -> List<Fraction> {
   claim every value in result { can_mean(entry, value, candidate) }
+  claim every value: Fraction {
+    if can_mean(entry, value, candidate) { result.has(value) }
+  }
 
-  entry.possibilities.filter(each => candidate.settles(each.usage)).map(each => each.amount)
+  settled = entry.possibilities.filter(each => candidate.settles(each.usage))
+  if settled.is_empty() and entry.plain_number is some(number) { return [number] }
+  settled.map(each => each.amount)
 }
 
 fn examine(account: Account, candidate: Usage) -> Finding {

@@ -54,6 +54,26 @@ test "a candidate under which a phrase has no reading is rejected" {
   expect long.findings is [:off(_)]
 }
 
+test "whether figures are a plain number is decided for each candidate by itself" {
+  // This system reads 110 as a hundred and ten, but only if a hundred is more than 100.
+  system = grammar_file.parse(
+    "long",
+    """
+      [unit]
+      hundred = 100 or 120
+      [rest]
+      10..99
+      [number]
+      <unit> and <rest> = unit + rest
+      1<rest> = hundred + rest if hundred > 100
+      """,
+  )
+  (total, expected) =
+    each(("hundred and 10", [true, true]), ("110.0", [true, false]), ("130.0", [false, true]))
+  lists = accounts.parse("text", "[a]\n110\ntotal: {total}").read(system)
+  expect trials(system, lists).map(trial => trial.is_accepted) == expected
+}
+
 expect accepted("let gross = 144 or 156\n{needs_120}") fails Mistake {
   place: "text:1",
   message: `no phrase in the text depends on "gross"`,
