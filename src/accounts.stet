@@ -24,6 +24,16 @@ pub data Account { title: Text, entries: List<Entry>, total: Entry }
 pub data Document { lets: List<Line>, sections: List<Section> }
 
 pub fn parse(file_name: Str, contents: Str) -> Document {
+  // Every line after the `let` lines is in a list.
+  claim if succeeds {
+    result.sections.size > 0
+      and source.has_no_heading(source.lines(file_name, contents)[..result.lets.size])
+      and source.are_cut_from(
+        result.sections,
+        source.lines(file_name, contents)[result.lets.size..],
+      )
+  }
+
   outline = source.outline(file_name, contents)
   lets = outline.preamble.map(line => {
     text = line.text.strip_prefix("let ")
@@ -44,9 +54,26 @@ fn is_total(line: Line) -> Bool {
   line.text.cut_last(':') is (label, some(_)) and letters.key(unicode.trim(label)) == "total"
 }
 
-fn read_entry(system: Grammar, line: Line) -> Entry {
+fn without_label(line: Line) -> Str {
   (before, after) = line.text.cut_last(':')
-  phrase = unicode.trim(after else before)
+  unicode.trim(after else before)
+}
+
+// Whether the entry has the line's phrase, with all that the reader makes of it and nothing else.
+spec fn Entry.is_read_from(self, line: Line, system: Grammar) -> Bool {
+  phrase = without_label(line)
+  readings = reader.analyze(system, phrase).readings
+  @plain_number == fraction.parse(phrase)
+    and @possibilities.size == readings.size
+    and every at, each in readings {
+      @possibilities[at].amount == each.amount and @possibilities[at].usage == each.usage
+    }
+}
+
+fn read_entry(system: Grammar, line: Line) -> Entry {
+  claim if succeeds { result.is_read_from(line, system) }
+
+  phrase = without_label(line)
   analysis = reader.analyze(system, phrase)
   possibilities =
     analysis.readings.map(each => Possibility { amount: each.amount, usage: each.usage })
@@ -60,7 +87,19 @@ fn read_entry(system: Grammar, line: Line) -> Entry {
   Entry { line: line.number, phrase, possibilities, plain_number }
 }
 
+// Whether the account has the section's only total, and an entry for each of its other lines.
+spec fn Account.is_read_from(self, section: Section, system: Grammar) -> Bool {
+  totals = section.lines.filter(line => is_total(line))
+  others = section.lines.filter(line => not is_total(line))
+  totals.size == 1
+    and @total.is_read_from(totals[0], system)
+    and @entries.size == others.size
+    and every at in 0..others.size { @entries[at].is_read_from(others[at], system) }
+}
+
 fn read_account(system: Grammar, section: Section) -> Account {
+  claim if succeeds { result.is_read_from(section, system) }
+
   [total] = section.lines.filter(line => is_total(line))
     else fail section.heading.mistake("[{section.name}] needs exactly one line \"total: PHRASE\"")
 
@@ -72,6 +111,14 @@ fn read_account(system: Grammar, section: Section) -> Account {
   Account { title: section.name, entries, total: read_entry(system, total) }
 }
 
+// Whether there's an account for each of the text's lists.
+pub spec fn Document.reads_as(self, lists: [Account], system: Grammar) -> Bool {
+  lists.size == @sections.size
+    and every at in 0..lists.size { lists[at].is_read_from(@sections[at], system) }
+}
+
 pub fn Document.read(self, system: Grammar) -> List<Account> {
+  claim if succeeds { @reads_as(result, system) }
+
   @sections.map(section => read_account(system, section))
 }

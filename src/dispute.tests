@@ -27,6 +27,12 @@ test "one meaning has to serve every list, and every line of a list" {
   expect accepted("[nested]\na thousand\na hundred\ntotal: 1120") == []
 }
 
+test "one wrong total rejects a value, wherever it is in a long text" {
+  wrong = each(0..12)
+  lists = List.filled_by(12, at => if at == wrong { needs_120 } else { needs_neither })
+  expect accepted(lists.join("")) == ["hundred = 120"]
+}
+
 test "errors in two lists don't cancel, and a half isn't rounded away" {
   expect accepted("[a]\na hundred\ntotal: 121\n[b]\na hundred\ntotal: 119") == []
   expect accepted("[a]\na hundred and a half\ntotal: six score") == []

@@ -6,11 +6,19 @@ pub data Mistake { place: Text, message: Text }
 
 pub data Line { place: Text, number: Int, text: Text }
 
+fn without_comment(line: Str) -> Str { unicode.trim(line.cut('#').0) }
+
 // Returns the lines that say something, without their comments.
-fn lines(file_name: Str, contents: Str) -> List<Line> {
+pub fn lines(file_name: Str, contents: Str) -> List<Line> {
+  claim result.map(line => line.text[..])
+    == contents.trim_prefix("\u{feff}")
+      .lines()
+      .map(line => without_comment(line))
+      .filter(text => not text.is_empty())
+
   var kept = List<Line>()
   for index, line in contents.trim_prefix("\u{feff}").lines() {
-    text = unicode.trim(line.cut('#').0)
+    text = without_comment(line)
     number = index + 1
     if not text.is_empty() {
       kept.push(Line { place: "{file_name}:{number}", number, text })
@@ -30,10 +38,35 @@ fn Line.heading(self) -> Str? {
 pub data Section { name: Text, heading: Line, lines: List<Line> = [] }
 pub data Outline { preamble: List<Line> = [], sections: List<Section> = [] }
 
+pub spec fn has_no_heading(run: [Line]) -> Bool {
+  every line in run { line.heading() is none }
+}
+
+spec fn joined(sections: [Section]) -> [Line] {
+  sections.flat_map(section => [section.heading] + section.lines)
+}
+
+// Whether the sections are these lines in order, cut before each heading and nowhere else.
+pub spec fn are_cut_from(sections: [Section], all: [Line]) -> Bool {
+  joined(sections) == all and every section in sections {
+    section.heading.heading() is not none and has_no_heading(section.lines)
+  }
+}
+
 // Groups a file's lines under their headings.
 pub fn outline(file_name: Str, contents: Str) -> Outline {
+  spec supplied = lines(file_name, contents)
+  claim result.preamble.is_prefix_of(supplied)
+  claim has_no_heading(result.preamble)
+  claim are_cut_from(result.sections, supplied[result.preamble.size..])
+
   var found = Outline {}
-  for line in lines(file_name, contents) {
+  all = lines(file_name, contents)
+  for at, line in all {
+    invariant found.preamble.is_prefix_of(all[..at])
+    invariant has_no_heading(found.preamble)
+    invariant are_cut_from(found.sections, all[found.preamble.size..at])
+
     if line.heading() is some(name) {
       found.sections.push(Section { name, heading: line })
     } else if edit found.sections.last() is some(section) {
