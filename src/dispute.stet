@@ -73,7 +73,7 @@ pub type Trial {
   pub readonly is_accepted: Bool,
 }
 
-spec fn Trial.shows_every_total(self, lists: [Account]) -> Bool {
+pub spec fn Trial.shows_every_total(self, lists: [Account]) -> Bool {
   @findings.size == lists.size
     and every at in 0..lists.size { shows_exact(@findings[at], lists[at], @candidate) }
 }

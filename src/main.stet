@@ -53,6 +53,9 @@ fn readings_of(counting: Grammar, words: Words) -> List<Frozen<Reading>> {
 }
 
 fn print(lines: [Text]) {
+  claim Console.print.calls.map(call => call.args.t)
+    == lines.map(line => printf.replace_control_chars(line))
+
   for line in lines { Console.print(printf.replace_control_chars(line)) }
 }
 
@@ -87,6 +90,20 @@ fn convert(readings: [Frozen<Reading>], target: Grammar, count: writer.Count) {
 
 // Returns whether any candidate was accepted.
 fn test_text(system_file: cli.File, text_file: cli.File, lets: [Line]) -> Bool {
+  // The whole file is parsed, all of its lists are tried, and all the trials are reported.
+  claim before accounts.parse(_, contents) { io.read_text(text_file.path(), _) returned contents }
+  claim before dispute.trials(tried_in, tried) {
+    any accounts.parse returned parsed { parsed.reads_as(tried, tried_in) }
+  }
+
+  claim if succeeds {
+    any verdict.report(reported, found) returned lines {
+      dispute.trials(_, reported) returned found
+        and print(lines) called
+        and result == found.any(trial => trial.is_accepted)
+    }
+  }
+
   document = accounts.parse(text_file.text(), io.read_text(text_file.path()))
   counting = load_system(system_file, document.lets + lets)
   lists = document.read(counting)

@@ -177,6 +177,32 @@ test "test takes --let over the text's candidates, and exits with 1 if none fits
   })
 }
 
+test "test accepts every candidate that fits" with scenarios {
+  with_samples(() => {
+    write_file(
+      "loose",
+      "let hundred = 100 or 112 or 120 or 132\n[Cod]\na hundred\n110\ntotal: a hundred and five score and ten",
+    )
+    expect run_command("test scores.txt loose") == prints("""
+      hundred = 100: doesn't fit
+        Cod: "a hundred and five score and ten" on line 5 has no reading
+
+      hundred = 112: fits
+        Cod: adds up to 222, as stated
+
+      hundred = 120: fits
+        Cod: adds up to 230, as stated
+
+      hundred = 132: fits
+        Cod: adds up to 242, as stated
+
+      Accepted: hundred = 112
+      Accepted: hundred = 120
+      Accepted: hundred = 132
+      """)
+  })
+}
+
 test "test checks a text that has no disputed word" with scenarios {
   with_samples(() => {
     write_file("plain", "[Eggs]\nhalf dozen\nsix\ntotal: a dozen")

@@ -42,9 +42,21 @@ fn name_of(trial: Trial) -> Text {
   if trial.candidate.meanings.is_empty() { "the text as written" } else { trial.candidate.text() }
 }
 
+fn acceptance(trial: Trial) -> Text { "Accepted: {name_of(trial)}" }
+
 pub fn report(lists: [Account], trials: [Trial]) -> List<Text> {
+  // Its last paragraph names every accepted candidate, and no other.
+  spec fitting = trials.filter(trial => trial.is_accepted)
+  claim if fitting.size > 0 {
+    result.last_items(fitting.size + 1) == [""] + fitting.map(trial => acceptance(trial))
+  } else if trials.size > 0 {
+    result.last_items(2) == ["", "Nothing fits every total."]
+  }
+
   var lines = List<Text>()
-  for trial in trials {
+  for done, trial in trials {
+    invariant done == 0 or lines.last() == ""
+
     lines.push("{name_of(trial)}: {if trial.is_accepted { "fits" } else { "doesn't fit" }}")
     for at, account in lists {
       lines.append(describe(account, trial.findings[at], trial.candidate))
@@ -53,7 +65,7 @@ pub fn report(lists: [Account], trials: [Trial]) -> List<Text> {
     lines.push("")
   }
 
-  accepted = trials.filter(trial => trial.is_accepted).map(trial => "Accepted: {name_of(trial)}")
+  accepted = trials.filter(trial => trial.is_accepted).map(trial => acceptance(trial))
   if accepted.is_empty() { lines.push("Nothing fits every total.") }
   lines + accepted
 }
