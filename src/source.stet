@@ -46,6 +46,14 @@ spec fn joined(sections: [Section]) -> [Line] {
   sections.flat_map(section => [section.heading] + section.lines)
 }
 
+proof fn joined_ends_with_last(sections: [Section]) {
+  require sections.size > 0
+
+  spec last = sections.size - 1
+  claim joined(sections)
+    == joined(sections[..last]) + [sections[last].heading] + sections[last].lines
+}
+
 // Whether the sections are these lines in order, cut before each heading and nowhere else.
 pub spec fn are_cut_from(sections: [Section], all: [Line]) -> Bool {
   joined(sections) == all and every section in sections {
@@ -67,12 +75,19 @@ pub fn outline(file_name: Str, contents: Str) -> Outline {
     invariant has_no_heading(found.preamble)
     invariant are_cut_from(found.sections, all[found.preamble.size..at])
 
+    spec before = found.sections
     if line.heading() is some(name) {
       found.sections.push(Section { name, heading: line })
     } else if edit found.sections.last() is some(section) {
       section.lines.push(line)
     } else {
       found.preamble.push(line)
+    }
+
+    // Once there's a section, each line goes at the end of the last one.
+    prove found.sections.is_empty() or joined(found.sections) == joined(before) + [line] by {
+      if not found.sections.is_empty() { joined_ends_with_last(found.sections) }
+      if not before.is_empty() { joined_ends_with_last(before) }
     }
   }
 
