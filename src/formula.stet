@@ -1,5 +1,5 @@
 // The arithmetic that gives a word or a combination its value.
-import ./fraction { Fraction }
+import ./fraction { Fraction, Ratio }
 
 pub table Operator | symbol: Str | precedence: Int {
   plus             | "+"         | 1
@@ -7,7 +7,29 @@ pub table Operator | symbol: Str | precedence: Int {
   times            | "×"         | 2
 }
 
+spec fn Operator.exact(self, a: Ratio, b: Ratio) -> Ratio {
+  top = match self {
+    :plus => a.top * b.bottom + b.top * a.bottom
+    :minus => a.top * b.bottom - b.top * a.bottom
+    :times => a.top * b.top
+  }
+
+  Ratio { top, bottom: a.bottom * b.bottom }
+}
+
+// An operation has the same value however its operands are written.
+proof fn equal_operands(operator: Operator, value: Ratio, a: Ratio, b: Ratio, c: Ratio, d: Ratio) {
+  require a.bottom > 0, b.bottom > 0, a.equals(c), b.equals(d), value.equals(operator.exact(a, b))
+  claim value.equals(operator.exact(c, d))
+
+  prove operator.exact(a, b).equals(operator.exact(c, d)) by { cases operator }
+
+  fraction.equality_is_transitive(value, operator.exact(a, b), operator.exact(c, d))
+}
+
 pub fn Operator.apply(self, left: Fraction, right: Fraction) -> Fraction {
+  claim result.is_exactly(@exact(left.ratio(), right.ratio()))
+
   match self {
     :plus => left.plus(right)
     :minus => left.minus(right)
@@ -18,12 +40,41 @@ pub fn Operator.apply(self, left: Fraction, right: Fraction) -> Fraction {
 // A variable is a position in the list of values that the formula is evaluated with.
 pub type Formula = number(Fraction) | variable(Size) | operation(Operator, Formula, Formula)
 
+// The formula's value by the school rules. A variable that has no value counts as 0.
+pub spec fn Formula.exact(self, values: [Fraction]) -> Ratio {
+  claim result.bottom > 0
+
+  match self {
+    :number(value) => value.ratio()
+    :variable(index) => if index < values.size {
+      values[index].ratio()
+    } else {
+      Ratio { top: 0, bottom: 1 }
+    }
+    :operation(operator, left, right) => operator.exact(left.exact(values), right.exact(values))
+  }
+}
+
 pub fn Formula.evaluate(self, values: [Fraction]) -> Fraction {
+  claim result.is_exactly(@exact(values))
+
   match self {
     :number(value) => value
     :variable(index) => values[index]
-    :operation(operator, left, right) =>
-      operator.apply(left.evaluate(values), right.evaluate(values))
+    :operation(operator, left, right) => {
+      a = left.evaluate(values)
+      b = right.evaluate(values)
+      value = operator.apply(a, b)
+      proof equal_operands(
+        operator,
+        value.ratio(),
+        a.ratio(),
+        b.ratio(),
+        left.exact(values),
+        right.exact(values),
+      )
+      value
+    }
   }
 }
 

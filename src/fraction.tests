@@ -16,6 +16,18 @@ test "a number can outgrow 64 bits" {
   expect largest.times(largest).text() == "85070591730234615847396907784232501249"
 }
 
+test "figures of any length are read and written exactly" {
+  digits = "7".repeat(6000)
+  expect parse(digits)?.text() == digits
+  expect parse("0.{"0".repeat(59)}1")?.text() == "1/1{"0".repeat(60)}"
+  expect parse("{digits} 1/{digits}")?.text() == "{digits} 1/{digits}"
+}
+
+test "large values are kept in lowest terms too" {
+  zeros = "0".repeat(40)
+  expect parse("2{zeros}/6{zeros}") == ratio(1, 3) and parse("6{zeros}/2{zeros}") == whole(3)
+}
+
 test "equal values are equal however they were made" (top: i16, bottom: Bottom, factor: Bottom) {
   value = ratio(top, bottom)
   expect ratio(Int(top) * factor, bottom * factor) == value
