@@ -42,6 +42,11 @@ test "a word is tested through the units that are built on it" {
   expect accepted("let dozen = 12 or 13\n[a]\na gross\ntotal: 156") == ["dozen = 13"]
 }
 
+test "a unit may keep its value while the word that it could be built on changes" {
+  text = "let thousand = 1000 or 10 hundred\n[a]\nfive hundred\n400\ntotal: a thousand"
+  expect accepted(text) == ["hundred = 120, thousand = 1000"]
+}
+
 test "any reading of an entry or a total may be the one that's meant" {
   expect accepted("[a]\ntwo less than four score\n42\ntotal: a hundred") == ["hundred = 120"]
   expect accepted("[a]\nhalf hundred\n28\ntotal: two less than four score") == ["hundred = 100"]

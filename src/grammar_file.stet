@@ -1,7 +1,8 @@
 // Parses a system file. README.md describes the format.
 import unicode
+import ./formula { Formula }
 import ./formula_syntax { Definition }
-import ./fraction
+import ./fraction { Fraction }
 import ./grammar { Class, Figures, Form, Grammar, Piece, Rule, Spelling, Word }
 import ./letters
 import ./reading { Reading, Selection, selections }
@@ -71,12 +72,93 @@ fn Builder.unit_choices(self, line: Line, names: [Text]) -> List<Selection> {
   selections(names.map(name => @senses_of(line, name)))
 }
 
+fn make_sense(
+  name: Str,
+  original: Line,
+  is_open: Bool,
+  formula: Formula,
+  units: Selection,
+) -> Frozen<Reading> {
+  claim result.follows_its_parts()
+  claim result.amount.is_exactly(formula.exact(units.values()))
+    and result.usage.settles(units.usage)
+
+  value = formula.evaluate(units.values())
+  own = if is_open {
+    Usage.of(Meaning { line: original.number, word: name, value })
+  } else {
+    Usage()
+  }
+
+  assumed = units.usage.merge(own) else panic("a word's units come from earlier lines")
+  Frozen.of(Reading {
+    text: name,
+    amount: value,
+    formula: Frozen.of(formula),
+    units: units.readings,
+    usage: assumed,
+  })
+}
+
+// "100 or 5 score" is one sense. A value that repeats under other meanings is another.
+fn without_repeats(senses: [Frozen<Reading>]) -> List<Frozen<Reading>> {
+  claim every sense in result { senses.has(sense) }
+  claim every sense in senses { has_sense(result, sense.amount, sense.usage) }
+
+  var kept = List<Frozen<Reading>>(), seen = Set<(Fraction, Usage)>()
+  for at, sense in senses {
+    invariant every each in kept { senses.has(each) }
+    invariant every key in seen { has_sense(kept, key.0, key.1) }
+    invariant every each in senses[..at] { seen.has((each.amount, each.usage)) }
+
+    if seen.add((sense.amount, sense.usage)) { kept.push(sense) }
+  }
+
+  kept
+}
+
+spec fn has_sense(senses: [Frozen<Reading>], amount: Fraction, assumed: Usage) -> Bool {
+  any sense in senses { sense.amount == amount and sense.usage.settles(assumed) }
+}
+
+spec fn has_alternative(senses: [Frozen<Reading>], formula: Formula, choices: [Selection]) -> Bool {
+  every units in choices {
+    any sense in senses {
+      sense.amount.is_exactly(formula.exact(units.readings.map(unit => unit.amount)))
+        and sense.usage.settles(units.usage)
+    }
+  }
+}
+
+proof fn repeats_add_nothing(
+  all: [Frozen<Reading>],
+  kept: [Frozen<Reading>],
+  formula: Formula,
+  choices: [Selection],
+) {
+  require has_alternative(all, formula, choices)
+  require every sense in all { has_sense(kept, sense.amount, sense.usage) }
+  claim has_alternative(kept, formula, choices)
+}
+
 fn Builder.parse_senses(
   self,
   name: Str,
   original: Line,
   replacement: Line?,
 ) -> List<Frozen<Reading>> {
+  claim if succeeds {
+    every sense in result { sense.follows_its_parts() }
+  }
+
+  // Each alternative is kept under every meaning of the words that it's built on.
+  claim if succeeds {
+    parsed = parse_definition(replacement else original, [])
+    every formula in parsed.alternatives {
+      has_alternative(result, formula, @unit_choices(replacement else original, parsed.variables))
+    }
+  }
+
   line = replacement else original
   definition = parse_definition(line, [])
   if not definition.conditions.is_empty() {
@@ -85,33 +167,36 @@ fn Builder.parse_senses(
 
   // A value from outside is an assumption, and is reported as one even if it's the only one.
   is_open = definition.alternatives.size > 1 or replacement is not none
-  var senses = List<Frozen<Reading>>(), seen = Set<Usage>()
-  for formula in definition.alternatives {
-    for units in @unit_choices(line, definition.variables) {
-      value = formula.evaluate(units.values())
-      if value.is_negative() {
-        fail line.mistake("\"{name}\" would be {value}, which is below zero")
-      }
-
-      own = if is_open {
-        Usage.of(Meaning { line: original.number, word: name, value })
-      } else {
-        Usage()
-      }
-
-      assumed = units.usage.merge(own) else panic("a word's units come from earlier lines")
-      if not seen.add(assumed) { continue }
-      senses.push(Frozen.of(Reading {
-        text: name,
-        amount: value,
-        formula: Frozen.of(formula),
-        units: units.readings,
-        usage: assumed,
-      }))
+  choices = @unit_choices(line, definition.variables)
+  var senses = List<Frozen<Reading>>()
+  for at, formula in definition.alternatives {
+    invariant every sense in senses { sense.follows_its_parts() }
+    invariant every earlier in definition.alternatives[..at] {
+      has_alternative(senses, earlier, choices)
     }
+
+    added = choices.map(units => make_sense(name, original, is_open, formula, units))
+    prove every index, units in choices {
+      added[index].amount.is_exactly(formula.exact(units.values()))
+        and added[index].usage.settles(units.usage)
+    }
+
+    prove has_alternative(added, formula, choices)
+    senses.append(added)
   }
 
-  senses
+  if senses.first_where(sense => sense.amount.is_negative()) is some(sense) {
+    fail line.mistake("\"{name}\" would be {sense.amount}, which is below zero")
+  }
+
+  distinct = without_repeats(senses)
+  prove every formula in definition.alternatives {
+    has_alternative(distinct, formula, choices)
+  } by {
+    repeats_add_nothing(senses, distinct, formula, choices)
+  }
+
+  distinct
 }
 
 fn Builder.parse_word(edit self, line: Line) -> Word {

@@ -20,6 +20,16 @@ test "a unit follows the meaning of the word that it's built on" {
     == ["1100 (hundred = 100)", "1320 (hundred = 120)"]
 }
 
+test "a value that repeats is kept under each meaning of the words that it's built on" {
+  expect last_senses("hundred = 100 or 120\nthousand = 1000 or 10 hundred") == [
+    "1000 (hundred = 100, thousand = 1000)",
+    "1000 (hundred = 120, thousand = 1000)",
+    "1200 (hundred = 120, thousand = 1200)",
+  ]
+  expect last_senses("a = 1 or 2\nb = 1 or 2\nc = a + b")
+    == ["2 (a = 1, b = 1)", "3 (a = 1, b = 2)", "3 (a = 2, b = 1)", "4 (a = 2, b = 2)"]
+}
+
 test "mistakes in headings" {
   expect complaint("") == "f: there's no [number] class for whole phrases"
   expect complaint("one = 1") == "f:1: expected a heading such as [digit]"

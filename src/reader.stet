@@ -11,7 +11,7 @@ import ./reading { Reading, Selection }
 type Match { end: Size, reading: Frozen<Reading> }
 
 // How far a rule's pattern has got, and what has filled its slots.
-type Progress { end: Size, text: Text = "", parts: Selection = Selection {} }
+type Progress { end: Size, text: Text = "", parts: Selection = Selection() }
 
 type Reader {
   phrase: Text,
@@ -84,6 +84,11 @@ fn Reader.advance(edit self, system: Grammar, from: Progress, piece: Piece) -> L
 }
 
 fn combine(rule: Rule, matched: Progress, units: Selection) -> Reading? {
+  claim if result is some(found) and not rule.is_inclusion() { found.follows_its_parts() }
+  claim if result is some(found) {
+    found.usage.settles(matched.parts.usage) and found.usage.settles(units.usage)
+  }
+
   usage = try matched.parts.usage.merge(units.usage)
   amount = try rule.apply(matched.parts.values() + units.values())
   parts = matched.parts.readings

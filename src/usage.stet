@@ -32,6 +32,10 @@ pub fn Usage.merge(self, other: Usage) -> Usage? {
       and every meaning in other.meanings { merged.meanings.has(meaning) }
   }
 
+  claim if result is some(merged) {
+    every meaning in merged.meanings { @meanings.has(meaning) or other.meanings.has(meaning) }
+  }
+
   if not @agrees_with(other) { return none }
   meanings = @meanings + other.meanings.filter(meaning => not @meanings.has(meaning))
 
