@@ -25,20 +25,36 @@ fn label(node: Reading) -> Text {
 }
 
 fn add_branches(edit lines: List<Text>, node: Reading, indent: Str) {
+  claim (old lines).is_prefix_of(lines)
+
   children = node.parts + node.units
   for index, child in children {
+    invariant (old lines).is_prefix_of(lines)
+
     (branch, trunk) = if index == children.size - 1 { ("└─ ", "   ") } else { ("├─ ", "│  ") }
     lines.push("{indent}{branch}{label(child)}")
     add_branches(edit lines, child, indent + trunk)
   }
 }
 
+fn caption(readings: [Frozen<Reading>], index: Size) -> Text {
+  "Reading {index + 1} of {readings.size}{readings[index].usage.clause()}"
+}
+
 // Draws each reading, down to its words and the units that they're built on.
 pub fn trees(readings: [Frozen<Reading>]) -> List<Text> {
+  claim every index, root in readings {
+    result.has(caption(readings, index)) and result.has(label(root))
+  }
+
   var lines = List<Text>()
   for index, root in readings {
+    invariant every done in 0..index {
+      lines.has(caption(readings, done)) and lines.has(label(readings[done]))
+    }
+
     if index > 0 { lines.push("") }
-    lines.push("Reading {index + 1} of {readings.size}{root.usage.clause()}")
+    lines.push(caption(readings, index))
     lines.push(label(root))
     add_branches(edit lines, root, "")
   }
@@ -46,14 +62,22 @@ pub fn trees(readings: [Frozen<Reading>]) -> List<Text> {
   lines
 }
 
-// Lists generated phrases. An ambiguous one is followed by all of its readings.
+fn reads_as(root: Reading) -> Text { "  reads as {summary(root)}" }
+
+// An ambiguous phrase is followed by all of its readings.
+fn with_readings(phrase: Phrase) -> List<Text> {
+  claim result.first() == phrase.text
+  claim if phrase.readings.size > 1 { result[1..] == phrase.readings.map(root => reads_as(root)) }
+
+  if phrase.readings.size == 1 { return [phrase.text] }
+  [phrase.text] + phrase.readings.map(root => reads_as(root))
+}
+
+// Lists generated phrases.
 pub fn phrases(found: [Phrase]) -> List<Text> {
-  var lines = List<Text>()
-  for phrase in found {
-    lines.push(phrase.text)
-    if phrase.readings.size == 1 { continue }
-    for root in phrase.readings { lines.push("  reads as {summary(root)}") }
+  claim every phrase in found {
+    every line in with_readings(phrase) { result.has(line) }
   }
 
-  lines
+  found.flat_map(phrase => with_readings(phrase))
 }

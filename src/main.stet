@@ -46,6 +46,10 @@ fn load_system(file: cli.File, lets: [Line]) -> Grammar {
 }
 
 fn readings_of(counting: Grammar, words: Words) -> List<Frozen<Reading>> {
+  claim if succeeds {
+    any reader.analyze returned found { result == found.readings }
+  }
+
   phrase = words.join(" ")
   analysis = reader.analyze(counting, phrase)
   if analysis.readings.is_empty() { fail Unanswerable { message: analysis.complaint(phrase) } }
@@ -59,7 +63,19 @@ fn print(lines: [Text]) {
   for line in lines { Console.print(printf.replace_control_chars(line)) }
 }
 
+fn list(readings: [Frozen<Reading>]) {
+  claim any print(lines) returned _ { lines == readings.map(each => drawing.summary(each)) }
+
+  print(readings.map(each => drawing.summary(each)))
+}
+
 fn say(counting: Grammar, words: Words, count: writer.Count) {
+  claim if succeeds {
+    any drawing.phrases(found) returned lines {
+      writer.phrases returned found and print(lines) called
+    }
+  }
+
   figures = words.join(" ")
   number = fraction.parse(figures) else fail Mistake {
     place: figures,
@@ -76,8 +92,16 @@ fn say(counting: Grammar, words: Words, count: writer.Count) {
 
 // A reading that has no phrase doesn't stop the others from being converted.
 fn convert(readings: [Frozen<Reading>], target: Grammar, count: writer.Count) {
+  claim every reading in readings {
+    any print(lines) returned _ { lines.first() == drawing.summary(reading) }
+  }
+
   var missing = List<Text>()
-  for each in readings {
+  for at, each in readings {
+    invariant every reading in readings[..at] {
+      any print(lines) returned _ { lines.first() == drawing.summary(reading) }
+    }
+
     phrases = writer.phrases(target, each.amount, count)
     print([drawing.summary(each)] + drawing.phrases(phrases).map(line => "  {line}"))
     if phrases.is_empty() { missing.push_unique(each.amount.text()) }
@@ -115,8 +139,7 @@ fn test_text(system_file: cli.File, text_file: cli.File, lets: [Line]) -> Bool {
 fn run(options: Options) -> u8 {
   lets = options.lets.map(text => Line { place: "--let", number: 0, text })
   match options.command {
-    :read(file, words) =>
-      print(readings_of(load_system(file, lets), words).map(each => drawing.summary(each)))
+    :read(file, words) => list(readings_of(load_system(file, lets), words))
     :draw(file, words) => print(drawing.trees(readings_of(load_system(file, lets), words)))
     :say(file, words, wording) => say(load_system(file, lets), words, wording.count)
     :convert(from, to, words, wording) =>

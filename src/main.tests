@@ -123,6 +123,41 @@ test "convert expresses each reading in the other system" with scenarios {
   })
 }
 
+test "every command shows all of a phrase's many readings" with scenarios {
+  with_samples(() => {
+    values = List.filled_by(30, at => at + 1)
+    write_file("vague", "[number]\nheap = {values.map(n => "{n}").join(" or ")}")
+    write_file("figures", "[number]\n1..30")
+    summaries = values.map(n => "{n}, where heap = {n}")
+    trees = values.map(n => "Reading {n} of 30, where heap = {n}\nheap = {n}")
+    expect run_command("read vague heap") == prints(summaries.join("\n"))
+    expect run_command("draw vague heap") == prints(trees.join("\n\n"))
+    expect run_command("convert vague figures heap")
+      == prints(values.map(n => "{summaries[n - 1]}\n  {n}").join("\n"))
+    expect run_command("say vague 7") == prints((["heap"] + summaries).join("\n  reads as "))
+    expect run_command("convert figures vague 7")
+      == prints((["7\n  heap"] + summaries).join("\n    reads as "))
+  })
+}
+
+test "convert goes on past the readings that have no phrase" with scenarios {
+  with_samples(() => {
+    write_file("vague", "[number]\nheap = 0 or 1 or 1 1/2 or 2")
+    converted = """
+      0, where heap = 0
+      1, where heap = 1
+        unus
+      1 1/2, where heap = 1 1/2
+      2, where heap = 2
+        duo
+      """
+    expect run_command("convert vague latin.txt heap") == CommandResult {
+      ..complains(1, "the second system has no phrase for 0 or 1 1/2"),
+      stdout: "{converted}\n",
+    }
+  })
+}
+
 test "--let changes a word, and the units that are built on it" with scenarios {
   with_samples(() => {
     expect run_command("read scores.txt two thousand --let Hundreds=112")

@@ -115,10 +115,17 @@ fn drafts_for(system: Grammar, number: Fraction, usage: Usage, count: Count) -> 
   writer.write_class(system, system.start, number)
 }
 
+// Whether each phrase is for this number, and has every reading that the reader finds for it.
+spec fn are_confirmed(found: [Phrase], system: Grammar, number: Fraction) -> Bool {
+  every phrase in found {
+    phrase.number == number and phrase.readings == reader.analyze(system, phrase.text).readings
+  }
+}
+
 // Returns up to `count` phrases, with those that can't be taken for another number first. The list
 // is empty only if the system has no phrase for the number.
 pub fn phrases(system: Grammar, number: Fraction, count: Count) -> List<Phrase> {
-  claim every phrase in result { phrase.number == number }
+  claim are_confirmed(result, system, number)
 
   var clear = List<Phrase>(), ambiguous = List<Phrase>(), seen = Set<Text>()
 
@@ -126,7 +133,11 @@ pub fn phrases(system: Grammar, number: Fraction, count: Count) -> List<Phrase> 
   var usages = [Usage()] + grammar.usages(system.words())
   usages.dedup()
   for chosen in usages {
+    invariant are_confirmed(clear, system, number) and are_confirmed(ambiguous, system, number)
+
     for text in drafts_for(system, number, chosen, count) {
+      invariant are_confirmed(clear, system, number) and are_confirmed(ambiguous, system, number)
+
       if not seen.add(text) { continue }
       phrase = confirm(system, text, number)
       if phrase.misreadings().is_empty() { clear.push(phrase) } else { ambiguous.push(phrase) }
