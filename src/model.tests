@@ -1,14 +1,30 @@
-// Compares the reader and the writer with a model that lists every phrase of a small generated
-// system. The model has its own arithmetic, and shares only the system's text with the program.
+// Compares the program with a model that lists every phrase of a small generated system. The model
+// has its own arithmetic, and shares only the system's text with the program.
 import ./fraction { Fraction }
+import ./grammar { Grammar }
 import ./grammar_file
 import ./reader
 import ./writer
 
+table Word | line: Str {
+  one      | "one = 1"
+  two      | "two = 2"
+  heap     | "heap = 2 or 3"
+  pair     | "pair | brace | two one = 2"
+  twin     | "one = 1/2\none = 5"
+  load     | "load | loads = 2 heap"
+  stack    | "stack = 4 or 2 heap"
+  figures  | "1..2"
+  teens    | "11..12"
+}
+
 table Shape   | line: Str {
   include     | "<x:X>"
+  small       | "<x:X> = x if x < heap"
   add         | "<x:X> <y:Y> = x + y"
   add_smaller | "<x:X> and <y:Y> = x + y if y < x"
+  add_joined  | "<x:X>og<y:Y> = x + y"
+  run_on      | "<x:X><y:Y> = 10 * x + y"
   multiply    | "<x:X> <y:Y> = x * y"
   subtract    | "<x:X> from <y:Y> = y - x"
   half_of     | "half <x:X> = x / 2"
@@ -17,59 +33,10 @@ table Shape   | line: Str {
 }
 
 // A rule, whose slots take either a word or the class just above.
-type Line { shape: Shape, x_is_word: Bool, y_is_word: Bool }
+type Line { shape: Shape, x_is_word: Bool = false, y_is_word: Bool = false }
 type Lines = List<Line> where 1 <= it.size <= 2
-
-// Floats are exact here, since every value is small and only ever halved.
-type Utterance { text: Text, value: F64, structure: Text }
-
-fn combined(shape: Shape, x: Utterance, y: Utterance, heap: F64) -> Utterance? {
-  (text, value, is_allowed) = match shape {
-    :include => return x
-    :add => ("{x.text} {y.text}", x.value + y.value, true)
-    :add_smaller => ("{x.text} and {y.text}", x.value + y.value, y.value < x.value)
-    :multiply => ("{x.text} {y.text}", x.value * y.value, true)
-    :subtract => ("{x.text} from {y.text}", y.value - x.value, true)
-    :half_of => ("half {x.text}", x.value / 2.0, true)
-    :half_to => ("half {x.text}", x.value - 0.5, true)
-    :bundle => ("{x.text} heap {y.text}", x.value * heap + y.value, y.value < heap)
-  }
-
-  if not is_allowed or value < 0.0 { return none }
-  unit = if shape is :bundle { "{heap}" } else { "" }
-  Utterance { text, value, structure: "{shape.name}{unit}({x.structure}, {y.structure})" }
-}
-
-// Every phrase of the system, once for each of its readings.
-fn every_utterance(classes: [Lines]) -> List<Utterance> {
-  var by_structure = Map<Text, Utterance>()
-  for heap in [2.0, 3.0] {
-    words = [("one", 1.0), ("two", 2.0), ("heap", heap)].map(((text, value)) => Utterance {
-      text,
-      value,
-      structure: "{text}{value}",
-    })
-
-    var above = words
-    for lines in classes {
-      var made = List<Utterance>()
-      for line in lines {
-        xs = if line.x_is_word { words } else { above }
-        ys = if line.y_is_word { words } else { above }
-        seconds = if line.shape.line.contains("<y:") { ys[..] } else { words[..1] }
-        for x in xs {
-          made.append(seconds.filter_map(y => combined(line.shape, x, y, heap)))
-        }
-      }
-
-      above = made
-    }
-
-    for utterance in above { by_structure[utterance.structure] = utterance }
-  }
-
-  by_structure.values()
-}
+type Words = List<Word> where 1 <= it.size <= 3
+type System { words: Words = [:one, :two, :heap], middle: Lines, top: Lines }
 
 fn class_text(name: Str, above: Str, lines: Lines) -> Text {
   var text = "[{name}]\n"
@@ -82,40 +49,228 @@ fn class_text(name: Str, above: Str, lines: Lines) -> Text {
   text
 }
 
-fn system_text(middle: Lines, top: Lines) -> Text {
-  words = "[word]\none = 1\ntwo = 2\nheap = 2 or 3\n"
-  words + class_text("middle", "word", middle) + class_text("number", "middle", top)
+fn System.load(self) -> Grammar {
+  // Formulas name the heap even if it isn't a phrase.
+  var text: Text = if @words.has(:heap) { "[word]\n" } else { "[unit]\n{Word.heap.line}\n[word]\n" }
+  for word in Word.all.filter(each => @words.has(each)) { text.add("{word.line}\n") }
+  text.add(class_text("middle", "word", @middle) + class_text("number", "middle", @top))
+  grammar_file.parse("generated", text)
+}
+
+// One way to settle both of the words that have several meanings.
+type Dialect { heap: F64, stack: F64 }
+
+const dialects = [
+  Dialect { heap: 2.0, stack: 4.0 },
+  Dialect { heap: 3.0, stack: 4.0 },
+  Dialect { heap: 3.0, stack: 6.0 },
+]
+
+// The words that a phrase depends on. Each case includes the ones before it.
+type Dependence = nothing | heap | stack
+
+fn Dialect.assumptions(self, dependence: Dependence) -> Text {
+  match dependence {
+    :nothing => ""
+    :heap => "heap = {@heap}"
+    :stack => "heap = {@heap}, stack = {@stack}"
+  }
+}
+
+type Utterance {
+  marked: Text,  // Its text, with a + where parts are joined.
+  value: F64,    // Floats are exact here, since every value is small and only ever halved.
+  structure: Text,
+  dependence: Dependence = :nothing,
+  has_first_spellings: Bool = true,
+}
+
+fn Utterance.text(self) -> Text { @marked.replace("+", "") }
+
+// Each joint may be typed with a gap or without one.
+fn Utterance.typings(self) -> List<Text> {
+  parts = @marked.split('+').list()
+  var typed: List<Text> = [parts[0]]
+  for part in parts[1..] {
+    typed = typed.flat_map(start => ["{start}{part}", "{start} {part}"])
+  }
+
+  typed
+}
+
+fn spelled(spellings: [Str], value: F64, dependence: Dependence = :nothing) -> List<Utterance> {
+  spellings.map(text => Utterance {
+    marked: text,
+    value,
+    structure: "{text}={value}",
+    dependence,
+    has_first_spellings: text == spellings[0],
+  })
+}
+
+fn Word.utterances(self, dialect: Dialect) -> List<Utterance> {
+  match self {
+    :one => spelled(["one"], 1.0)
+    :two => spelled(["two"], 2.0)
+    :heap => spelled(["heap"], dialect.heap, :heap)
+    :pair => spelled(["pair", "brace", "two one"], 2.0)
+    :twin => spelled(["one"], 0.5) + spelled(["one"], 5.0)
+    :load => spelled(["load", "loads"], 2.0 * dialect.heap, :heap)
+    :stack => spelled(["stack"], dialect.stack, :stack)
+    :figures => spelled(["1"], 1.0) + spelled(["2"], 2.0)
+    :teens => spelled(["11"], 11.0) + spelled(["12"], 12.0)
+  }
+}
+
+// A shape with one slot gets the same utterance as x and y.
+fn combined(shape: Shape, x: Utterance, y: Utterance, heap: F64) -> Utterance? {
+  (marked, value, is_allowed) = match shape {
+    :include => return x
+    :small => ("{x.marked}", x.value, x.value < heap)
+    :add => ("{x.marked} {y.marked}", x.value + y.value, true)
+    :add_smaller => ("{x.marked} and {y.marked}", x.value + y.value, y.value < x.value)
+    :add_joined => ("{x.marked}+og+{y.marked}", x.value + y.value, true)
+    :run_on => ("{x.marked}+{y.marked}", 10.0 * x.value + y.value, true)
+    :multiply => ("{x.marked} {y.marked}", x.value * y.value, true)
+    :subtract => ("{x.marked} from {y.marked}", y.value - x.value, true)
+    :half_of => ("half {x.marked}", x.value / 2.0, true)
+    :half_to => ("half {x.marked}", x.value - 0.5, true)
+    :bundle => ("{x.marked} heap {y.marked}", x.value * heap + y.value, y.value < heap)
+  }
+
+  if not is_allowed or value < 0.0 { return none }
+  own: Dependence = if shape is :small | :bundle { :heap } else { :nothing }
+  dependence = Dependence.all[max(Int(own), max(Int(x.dependence), Int(y.dependence)))]
+  structure = if shape is :small {
+    copy x.structure
+  } else {
+    "{shape.name}({x.identity()}, {y.identity()})"
+  }
+
+  has_first_spellings = x.has_first_spellings and y.has_first_spellings
+  Utterance { marked, value, structure, dependence, has_first_spellings }
+}
+
+// Within a dialect, two utterances are one reading if this is the same.
+fn Utterance.identity(self) -> Text { "{@structure}/{@dependence.name}" }
+
+fn System.utterances(self, dialect: Dialect) -> List<Utterance> {
+  words = Set.of(@words).keys().flat_map(word => word.utterances(dialect))
+  var above = words
+  for lines in [@middle, @top] {
+    var made = List<Utterance>()
+    for line in lines {
+      xs = if line.x_is_word { words } else { above }
+      ys = if line.y_is_word { words } else { above }
+      for at, x in xs {
+        seconds = if line.shape.line.contains("<y:") { ys[..] } else { xs[at..at + 1] }
+        made.append(seconds.filter_map(y => combined(line.shape, x, y, dialect.heap)))
+      }
+    }
+
+    above = made
+  }
+
+  above
+}
+
+type ModelReading { utterance: Utterance, assumptions: Text }
+
+// Every phrase of the system, once for each of its readings.
+fn System.readings(self) -> List<ModelReading> {
+  var distinct = Map<(Text, Text), ModelReading>()
+  for dialect in dialects {
+    for utterance in @utterances(dialect) {
+      assumptions = dialect.assumptions(utterance.dependence)
+      distinct[(utterance.identity(), assumptions)] = ModelReading { utterance, assumptions }
+    }
+  }
+
+  distinct.values()
 }
 
 fn exact(value: F64) -> Fraction {
   fraction.parse(value.to_fixed(8)) else panic("it's a decimal")
 }
 
-test "the reader finds exactly the model's readings" (middle: Lines, top: Lines) {
-  system = grammar_file.parse("generated", system_text(middle, top))
-  model = every_utterance([middle, top])
-  others: List<Text> = [
-    "one", "one two", "two from one", "half heap", "one heap two", "one and two",
-  ]
-  for text in Set.of(model.map(each => each.text) + others) {
-    expected = model.filter(each => each.text == text).sorted_by(each => each.value)
-    expect reader.analyze(system, text).readings.map(found => found.amount)
-      == expected.map(each => exact(each.value))
+// Returns all of the items, or `limit` of them that are evenly spread.
+fn spread<T: Copy>(items: [T], limit: Size?) -> List<T> {
+  count = min(limit else items.size, items.size)
+  List.filled_by(count, at => items[at * items.size / count])
+}
+
+fn check_reader(generated: System, limit: Size? = none) {
+  system = generated.load()
+  model = generated.readings()
+  by_letters = model.group_by(each => each.utterance.text().replace(" ", ""))
+  var texts = Set.of(
+    ["one", "one two", "two from one", "half heap", "one heap two", "one and two"].map(
+      text => "{text}"
+    )
+  )
+  for each in spread(model, limit) {
+    joined = each.utterance.text()
+    texts.extend([joined, each.utterance.marked.replace("+", " "), joined.replace(" ", "")])
+  }
+
+  for text in texts {
+    alike = by_letters.get(text.replace(" ", "")) else []
+    expected = alike
+      .filter(each => each.utterance.typings().has(text))
+      .sorted_by(each => each.utterance.value)
+    found = reader.analyze(system, text).readings
+    expect found.map(each => each.amount) == expected.map(each => exact(each.utterance.value))
+    expect found.map(each => "{each.amount}: {each.usage}").sorted()
+      == expected.map(each => "{exact(each.utterance.value)}: {each.assumptions}").sorted()
   }
 }
 
-test "the writer finds exactly the model's phrases" (middle: Lines, top: Lines) {
-  system = grammar_file.parse("generated", system_text(middle, top))
-  model = every_utterance([middle, top])
+fn check_writer(generated: System, limit: Size? = none) {
+  system = generated.load()
+  model = generated.readings().map(each => each.utterance).filter(each => each.has_first_spellings)
   var values = model.map(each => each.value) + List.filled_by(20, quarters => F64(quarters) / 4.0)
   values.sort_by(value => value)
   values.dedup()
-  for value in values {
-    expected = Set.of(model.filter(each => each.value == value).map(each => each.text))
+  for value in spread(values, limit) {
+    expected = Set.of(model.filter(each => each.value == value).map(each => each.text()))
     all = writer.phrases(system, exact(value), 100_000).map(phrase => phrase.text)
     expect all.sorted() == expected.keys().sorted()
 
     // The shortlist doesn't lose a number's last phrase.
     expect writer.phrases(system, exact(value), 1).size == min(expected.size, 1)
   }
+}
+
+test "the reader finds exactly the model's readings" (middle: Lines, top: Lines) {
+  check_reader(System { middle, top })
+}
+
+test "the writer finds exactly the model's phrases" (middle: Lines, top: Lines) {
+  check_writer(System { middle, top })
+}
+
+test "the reader agrees with the model on every kind of word" (generated: System) {
+  check_reader(generated, limit: 50)
+}
+
+test "the writer agrees with the model on every kind of word" (generated: System) {
+  check_writer(generated, limit: 30)
+}
+
+test "every kind of word works in every kind of rule" {
+  generated = System {
+    words: [:one, each(Word.all)],
+    middle: [Line { shape: :include }],
+    top: [Line { shape: :include }, Line { shape: each(Shape.all) }],
+  }
+
+  check_reader(generated)
+  check_writer(generated)
+}
+
+test "figures that run together are cut in every way" {
+  lines: Lines = [Line { shape: :include }, Line { shape: :run_on }]
+  generated = System { words: [:figures, :teens], middle: lines, top: lines }
+  check_reader(generated)
+  check_writer(generated)
 }
