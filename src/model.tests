@@ -1,5 +1,7 @@
 // Compares the program with a model that lists every phrase of a small generated system. The model
 // has its own arithmetic, and shares only the system's text with the program.
+import ./accounts
+import ./dispute
 import ./fraction { Fraction }
 import ./grammar { Grammar }
 import ./grammar_file
@@ -273,4 +275,73 @@ test "figures that run together are cut in every way" {
   generated = System { words: [:figures, :teens], middle: lines, top: lines }
   check_reader(generated)
   check_writer(generated)
+}
+
+// A list, as positions among a system's readings.
+type Picks = List<u16> where 1 <= it.size <= 3
+type Plan { entries: Picks, total: u16 }
+type Plans = List<Plan> where 1 <= it.size <= 4
+type ModelList { entries: List<Text>, total: Text }
+
+// Adds a plain number that balances the picked readings, or hardly any candidate would fit.
+fn Plan.list(self, model: [ModelReading]) -> ModelList {
+  picked = @entries.map(pick => model[Int(pick) % model.size].utterance)
+  total = model[Int(@total) % model.size].utterance
+  var sum = 0.0
+  for each in picked { sum += each.value }
+  entries = picked.map(each => each.text())
+  if total.value < sum { return ModelList { entries, total: sum.to_fixed(8) } }
+  ModelList { entries: entries + [(total.value - sum).to_fixed(8)], total: total.text() }
+}
+
+fn model_values(phrase: Str, spoken: [Utterance]) -> List<F64> {
+  values = spoken.filter(each => each.typings().has(phrase)).map(each => each.value)
+  if values.is_empty() and phrase.to_float() is some(number) { [number] } else { values }
+}
+
+fn ModelList.comes_out(self, spoken: [Utterance]) -> Bool {
+  var sums: List<F64> = [0.0]
+  for entry in @entries {
+    values = model_values(entry, spoken)
+    sums = sums.flat_map(sum => values.map(value => sum + value))
+  }
+
+  model_values(@total, spoken).any(total => sums.any(sum => sum == total))
+}
+
+fn check_dispute(generated: System, plans: Plans) {
+  model = generated.readings()
+  if model.is_empty() { return }
+  lists = plans.map(plan => plan.list(model))
+  text = lists.map(list => "[list]\n{list.entries.join("\n")}\ntotal: {list.total}").join("\n")
+  system = generated.load()
+  trials = dispute.trials(system, accounts.parse("text", text).read(system))
+  var matched = Set<Text>()
+  for dialect in dialects {
+    names = Dependence.all.map(dependence => dialect.assumptions(dependence))
+    own = trials.filter(trial => names.has(trial.candidate.text()))
+    spoken = generated.utterances(dialect)
+    expect own.map(trial => trial.is_accepted) == [lists.all(list => list.comes_out(spoken))]
+    matched.add(own[0].candidate.text())
+  }
+
+  expect matched.size == trials.size
+}
+
+test "exactly the meanings that fit in the model are accepted" (generated: System, plans: Plans) {
+  check_dispute(generated, plans)
+}
+
+test "each kind of rule and of disputed word is judged as in the model" {
+  generated = System {
+    words: [:figures, each(:heap, :load, :stack)],
+    middle: [Line { shape: :include }],
+    top: [Line { shape: each(Shape.all) }, Line { shape: :add }],
+  }
+
+  for pick in 0..12 {
+    check_dispute(generated, [
+      Plan { entries: [u16(pick), u16(3 * pick)], total: u16(7 * pick + 1) },
+    ])
+  }
 }

@@ -27,3 +27,8 @@ test "a near miss isn't exact" {
 test "many ambiguous entries don't need every combination to be tried" {
   expect closest(List.filled(200, thirds([3, 12])), [whole(500)]).is_exact()
 }
+
+test "no sum is passed over, even among tens of thousands" {
+  entries = List.filled_by(15, bit => Choices([whole(0), whole(1 << bit)]))
+  expect closest(entries, [whole(each(21845, 32767))]).is_exact()
+}
