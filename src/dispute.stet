@@ -24,6 +24,12 @@ spec fn is_tally_of(counted: Tally, account: Account, candidate: Usage) -> Bool 
     }
 }
 
+spec fn comes_out(account: Account, candidate: Usage) -> Bool {
+  any counted: Tally {
+    is_tally_of(counted, account, candidate) and counted.adds_up()
+  }
+}
+
 // What a candidate makes of one list.
 pub type Finding =
   | exact(Tally)
@@ -48,12 +54,19 @@ pub fn values_of(entry: Entry, candidate: Usage) -> List<Fraction> {
 
 fn examine(account: Account, candidate: Usage) -> Finding {
   claim if result is :exact(_) { shows_exact(result, account, candidate) }
+  claim if comes_out(account, candidate) { result is :exact(_) }
 
   var entries = List<Choices>()
   for at, entry in account.entries {
     invariant entries.size == at
     invariant every done in 0..at {
       every value in entries[done] { can_mean(account.entries[done], value, candidate) }
+    }
+
+    invariant every done in 0..at {
+      every value: Fraction {
+        if can_mean(account.entries[done], value, candidate) { entries[done].has(value) }
+      }
     }
 
     values = values_of(entry, candidate)
@@ -81,13 +94,27 @@ pub spec fn Trial.shows_every_total(self, lists: [Account]) -> Bool {
 fn try_candidate(lists: [Account], candidate: Usage) -> Trial {
   claim result.candidate == candidate
   claim result.is_accepted == result.shows_every_total(lists)
+  claim if lists.all(account => comes_out(account, candidate)) { result.is_accepted }
 
   findings = lists.map(account => examine(account, candidate))
   Trial { candidate, findings, is_accepted: findings.all(finding => finding is :exact(_)) }
 }
 
+// Whether some reading in the list assumes a meaning for the word that's defined on this line.
+spec fn depends_on(account: Account, line: Int) -> Bool {
+  any entry in account.entries + [account.total] {
+    any each in entry.possibilities { each.usage.meanings.any(meaning => meaning.line == line) }
+  }
+}
+
 // The defining lines of the words whose meaning matters to some phrase.
 fn words_in_question(lists: [Account]) -> Set<Int> {
+  claim every account in lists {
+    every line: Int {
+      if depends_on(account, line) { result.has(line) }
+    }
+  }
+
   var lines = Set<Int>()
   for account in lists {
     for entry in account.entries + [account.total] {
@@ -100,7 +127,24 @@ fn words_in_question(lists: [Account]) -> Set<Int> {
   lines
 }
 
+// Whether each candidate settles every word that the text depends on, and each way to understand
+// all of the words includes a candidate.
+spec fn are_all_candidates(found: [Usage], words: [Word], lists: [Account]) -> Bool {
+  (every candidate in found {
+    every word in words {
+      if lists.any(account => depends_on(account, word.line)) { word.is_settled_by(candidate) }
+    }
+  })
+    and every meant: Usage {
+      if words.all(word => word.is_settled_by(meant)) {
+        found.any(candidate => meant.settles(candidate))
+      }
+    }
+}
+
 fn candidates(system: Grammar, lists: [Account]) -> List<Usage> {
+  claim if succeeds { are_all_candidates(result, system.words(), lists) }
+
   in_question = words_in_question(lists)
 
   // Every value of an unused word would be accepted, on no evidence.
@@ -123,6 +167,17 @@ pub fn trials(system: Grammar, lists: [Account]) -> List<Trial> {
     every trial in result {
       if trial.is_accepted { trial.shows_every_total(lists) }
     }
+  }
+
+  // A value that makes every total come out is never rejected, and none is left untried.
+  claim if succeeds {
+    every trial in result {
+      if lists.all(account => comes_out(account, trial.candidate)) { trial.is_accepted }
+    }
+  }
+
+  claim if succeeds {
+    are_all_candidates(result.map(trial => trial.candidate), system.words(), lists)
   }
 
   candidates(system, lists).map(candidate => try_candidate(lists, candidate))

@@ -18,6 +18,10 @@ pub data Word {
 
 pub fn Word.is_spelled(self, key: Str) -> Bool { @spellings.any(spelling => spelling.key == key) }
 
+pub spec fn Word.is_settled_by(self, chosen: Usage) -> Bool {
+  any sense in @senses { chosen.settles(sense.usage) }
+}
+
 pub type Piece = literal(Spelling) | slot(class: Size)
 
 // A way to combine smaller phrases. Its variables are its slots, and then its units.
@@ -67,5 +71,13 @@ pub fn Grammar.words(self) -> List<Word> {
 
 // Every way to settle the meanings of these words, and of the words that they're built on.
 pub fn usages(words: [Word]) -> List<Usage> {
+  claim every chosen in result {
+    every word in words { word.is_settled_by(chosen) }
+  }
+
+  claim every meant: Usage {
+    if words.all(word => word.is_settled_by(meant)) { result.any(chosen => meant.settles(chosen)) }
+  }
+
   selections(words.map(word => word.senses)).map(selection => selection.usage)
 }

@@ -1,5 +1,8 @@
 // Whether a list adds up to its stated total.
+part tally_proofs
+
 import ./fraction { Fraction, whole }
+import ./grid { Grid }
 
 // The exact sum of the values is sum_top / sum_bottom, by the school rule for adding fractions.
 pub spec fn sum_bottom(values: [Fraction]) -> Int {
@@ -42,63 +45,182 @@ pub fn Tally.is_exact(self) -> Bool {
 
 pub type Choices = List<Fraction> where it.size > 0
 
-// How a sum was first reached: by changing one entry from its first value to another.
-type Change { entry: Size, pick: Size }
+pub spec fn are_drawn_from(values: [Fraction], entries: [Choices]) -> Bool {
+  values.size == entries.size and every at in 0..entries.size { entries[at].has(values[at]) }
+}
+
+// How a sum was first reached: from the sum at position `origin`, by changing one entry from its
+// first value to another.
+type Change { origin: Size, entry: Size, pick: Size }
+
+type Sums = Map<Fraction, Change?>
+
+// Adds the sums that one more value of an entry makes from the first `count`.
+fn add_pick(edit sums: Sums, count: Size, entries: [Choices], entry: Size, pick: Size) {
+  proved require entry < entries.size, pick < entries[entry].size, count <= sums.size
+  proved require is_traceable(sums, entries, entry + 1)
+  proved require every at in 0..count { entries_used(sums.values()[at]) <= entry }
+  spec gained = gain(entries, entry, entries[entry][pick])
+  claim is_traceable(sums, entries, entry + 1)
+  claim (old sums).keys().is_prefix_of(sums.keys())
+    and (old sums).values().is_prefix_of(sums.values())
+  claim every at in 0..count {
+    has_count(sums.keys(), entries, grid_of(entries).count((old sums).keys()[at]) + gained)
+  }
+
+  difference = entries[entry][pick].minus(entries[entry][0])
+  proof grid.has_difference(grid_of(entries), entries[entry][pick], entries[entry][0], difference)
+  for origin in 0..count {
+    invariant is_traceable(sums, entries, entry + 1)
+    invariant (old sums).keys().is_prefix_of(sums.keys())
+      and (old sums).values().is_prefix_of(sums.values())
+    invariant every at in 0..origin {
+      has_count(sums.keys(), entries, grid_of(entries).count((old sums).keys()[at]) + gained)
+    }
+
+    sum = sums.key_at(origin).plus(difference)
+    proof grid.has_sum(grid_of(entries), sums.keys()[origin], difference, sum)
+    add_if_new(edit sums, sum, Change { origin, entry, pick })
+  }
+}
+
+fn add_if_new(edit sums: Sums, sum: Fraction, change: Change) {
+  claim if (old sums).keys().has(sum) {
+    identical(sums, old sums)
+  } else {
+    sums.keys() == (old sums).keys() + [sum]
+      and sums.values() == (old sums).values() + [some(change)]
+  }
+
+  _ = sums.position_or_insert(sum, change)
+}
 
 // Every sum that the entries can make. Each is kept once, so the work grows with the number of
 // different sums, and not with the number of combinations.
-fn reachable_sums(entries: [Choices]) -> Map<Fraction, Change?> {
-  var first_sum = whole(0), sums = Map<Fraction, Change?>()
-  for choices in entries { first_sum = first_sum.plus(choices[0]) }
-  sums[first_sum] = none
+fn reachable_sums(entries: [Choices]) -> Sums {
+  claim is_traceable(result, entries, entries.size)
+    and is_complete(result.keys(), entries, entries.size)
+
+  var sums = Sums()
+  sums[first_sum(entries)] = none
   for entry, choices in entries {
-    if choices.size == 1 { continue }
-    earlier = sums.keys()
+    invariant is_traceable(sums, entries, entry)
+    invariant is_complete(sums.keys(), entries, entry)
+
+    spec earlier = sums
+    count = sums.size
     for pick in 1..choices.size {
-      difference = choices[pick].minus(choices[0])
-      for sum in earlier {
-        _ = sums.get_or_insert(sum.plus(difference), Change { entry, pick })
+      invariant is_traceable(sums, entries, entry + 1)
+      invariant earlier.keys().is_prefix_of(sums.keys())
+        and earlier.values().is_prefix_of(sums.values())
+      invariant every value in choices[..pick] {
+        every sum in earlier.keys() {
+          has_count(sums.keys(), entries, grid_of(entries).count(sum) + gain(entries, entry, value))
+        }
       }
+
+      add_pick(edit sums, count, entries, entry, pick)
     }
   }
 
   sums
 }
 
-// Returns which value to take for each entry, and which for the total.
-fn closest_picks(entries: [Choices], totals: Choices) -> (List<Size>, Size) {
-  sums = reachable_sums(entries)
-  var best: (Fraction, Size)? = none
-  for index, total in totals {
-    for sum, _ in sums {
-      if best is some((best_sum, best_index))
-          and not sum.distance(total).is_below(best_sum.distance(totals[best_index])) {
-        continue
-      }
+fn first_sum(entries: [Choices]) -> Fraction {
+  spec common = grid_of(entries)
+  claim common.has(result) and common.count(result) == count_with(entries, [])
 
-      best = (sum, index)
+  var sum = whole(0)
+  proof grid.has_ratio(common, sum, 0)
+  for at, choices in entries {
+    invariant common.has(sum)
+      and common.count(sum) == entries[..at].sum(each => common.count(each[0]))
+
+    spec before = sum
+    sum = sum.plus(choices[0])
+    proof grid.has_sum(common, before, choices[0], sum)
+  }
+
+  sum
+}
+
+// Returns the positions of the sum and the total that are nearest to each other.
+fn nearest_pair(sums: Sums, totals: Choices) -> (Size, Size) {
+  require sums.size > 0
+  claim result.0 < sums.size and result.1 < totals.size
+  claim every total in totals {
+    every sum in sums.keys() {
+      if sum.is_exactly(total.ratio()) {
+        sums.keys()[result.0].is_exactly(totals[result.1].ratio())
+      }
     }
   }
 
-  (closest_sum, total_pick) = best else panic("there's a sum and a total")
-  var picks = List.filled(entries.size, Size(0)), left = closest_sum
-  while sums[left] is some(change) {
-    picks[change.entry] = change.pick
-    left = left.minus(entries[change.entry][change.pick]).plus(entries[change.entry][0])
+  var best: (Size, Size) = (0, 0), least_gap = sums.key_at(0).distance(totals[0])
+  for index, total in totals {
+    invariant every earlier in totals[..index] {
+      every sum in sums.keys() { not sum.is_exactly(earlier.ratio()) }
+    }
+
+    for at in 0..sums.size {
+      invariant every sum in sums.keys()[..at] { not sum.is_exactly(total.ratio()) }
+
+      gap = sums.key_at(at).distance(total)
+      if gap.is_zero() { return (at, index) }
+      if gap.is_below(least_gap) { (best, least_gap) = ((at, index), gap) }
+    }
   }
 
-  (picks, total_pick)
+  best
+}
+
+// Returns a value for each entry, such that they make the sum at this position.
+fn trace_back(sums: Sums, position: Size, entries: [Choices]) -> List<Fraction> {
+  proved require position < sums.size, is_traceable(sums, entries, entries.size)
+  spec common = grid_of(entries)
+  claim are_drawn_from(result, entries)
+  claim common.count_all(result) == common.count(sums.keys()[position])
+
+  var values = entries.map(choices => choices[0]), at = position
+  while sums.value_at(at) is some(change) {
+    invariant at < sums.size and are_drawn_from(values, entries)
+    invariant every entry in 0..entries.size {
+      entry >= entries_used(sums.values()[at]) or values[entry] == entries[entry][0]
+    }
+
+    invariant common.count_all(values) - count_with(entries, [])
+      == common.count(sums.keys()[position]) - common.count(sums.keys()[at])
+
+    values[change.entry] = entries[change.entry][change.pick]
+    at = change.origin
+  }
+
+  values
 }
 
 // Chooses among the values of ambiguous phrases, to bring the sum as near to the total as it can
 // be.
 pub fn closest(entries: [Choices], totals: Choices) -> Tally {
-  claim result.entries.size == entries.size and totals.has(result.total)
-  claim every at in 0..entries.size { entries[at].has(result.entries[at]) }
+  claim are_drawn_from(result.entries, entries) and totals.has(result.total)
 
-  (picks, total_pick) = closest_picks(entries, totals)
-  Tally {
-    entries: List.filled_by(entries.size, at => entries[at][picks[at]]),
-    total: totals[total_pick],
+  // If any choice adds up, this one does.
+  claim every other: Tally {
+    if are_drawn_from(other.entries, entries) and totals.has(other.total) and other.adds_up() {
+      result.adds_up()
+    }
   }
+
+  sums = reachable_sums(entries)
+  (position, total_pick) = nearest_pair(sums, totals)
+  found = Tally { entries: trace_back(sums, position, entries), total: totals[total_pick] }
+  proof adds_up_by_counts(grid_of(entries), found, sums.keys()[position])
+  prove every other: Tally {
+    if are_drawn_from(other.entries, entries) and other.adds_up() {
+      any sum in sums.keys() { sum.is_exactly(other.total.ratio()) }
+    }
+  } by {
+    total_is_reached(sums, entries, other)
+  }
+
+  found
 }
