@@ -60,10 +60,6 @@ fn examine(account: Account, candidate: Usage) -> Finding {
   for at, entry in account.entries {
     invariant entries.size == at
     invariant every done in 0..at {
-      every value in entries[done] { can_mean(account.entries[done], value, candidate) }
-    }
-
-    invariant every done in 0..at {
       every value: Fraction {
         if can_mean(account.entries[done], value, candidate) { entries[done].has(value) }
       }

@@ -29,8 +29,6 @@ fn add_branches(edit lines: List<Text>, node: Reading, indent: Str) {
 
   children = node.parts + node.units
   for index, child in children {
-    invariant (old lines).is_prefix_of(lines)
-
     (branch, trunk) = if index == children.size - 1 { ("└─ ", "   ") } else { ("├─ ", "│  ") }
     lines.push("{indent}{branch}{label(child)}")
     add_branches(edit lines, child, indent + trunk)

@@ -21,10 +21,6 @@ spec fn Operator.exact(self, a: Ratio, b: Ratio) -> Ratio {
 proof fn equal_operands(operator: Operator, value: Ratio, a: Ratio, b: Ratio, c: Ratio, d: Ratio) {
   require a.bottom > 0, b.bottom > 0, a.equals(c), b.equals(d), value.equals(operator.exact(a, b))
   claim value.equals(operator.exact(c, d))
-
-  prove operator.exact(a, b).equals(operator.exact(c, d)) by { cases operator }
-
-  fraction.equality_is_transitive(value, operator.exact(a, b), operator.exact(c, d))
 }
 
 pub fn Operator.apply(self, left: Fraction, right: Fraction) -> Fraction {

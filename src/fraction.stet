@@ -18,11 +18,6 @@ pub spec data Ratio { top: Int, bottom: Int }
 
 pub spec fn Ratio.equals(self, other: Ratio) -> Bool { @top * other.bottom == other.top * @bottom }
 
-pub proof fn equality_is_transitive(a: Ratio, b: Ratio, c: Ratio) {
-  require a.equals(b), b.equals(c), b.bottom > 0
-  claim a.equals(c)
-}
-
 pub spec fn Fraction.ratio(self) -> Ratio { Ratio { top: @top(), bottom: @bottom() } }
 pub spec fn Fraction.is_exactly(self, ratio: Ratio) -> Bool { @is_ratio(ratio.top, ratio.bottom) }
 

@@ -106,10 +106,8 @@ fn without_repeats(senses: [Frozen<Reading>]) -> List<Frozen<Reading>> {
   claim every sense in senses { has_sense(result, sense.amount, sense.usage) }
 
   var kept = List<Frozen<Reading>>(), seen = Set<(Fraction, Usage)>()
-  for at, sense in senses {
-    invariant every each in kept { senses.has(each) }
+  for sense in senses {
     invariant every key in seen { has_sense(kept, key.0, key.1) }
-    invariant every each in senses[..at] { seen.has((each.amount, each.usage)) }
 
     if seen.add((sense.amount, sense.usage)) { kept.push(sense) }
   }
@@ -181,7 +179,6 @@ fn Builder.parse_senses(
         and added[index].usage.settles(units.usage)
     }
 
-    prove has_alternative(added, formula, choices)
     senses.append(added)
   }
 

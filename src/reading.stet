@@ -71,10 +71,7 @@ pub fn selections(choices: [List<Frozen<Reading>>]) -> List<Selection> {
   claim every meant: Usage { covers(result, choices, meant) }
 
   var found: List<Selection> = [Selection()]
-  for at, readings in choices {
-    invariant every selection in found { selection.is_from(choices[..at]) }
-    invariant every meant: Usage { covers(found, choices[..at], meant) }
-
+  for readings in choices {
     found = found.flat_map(selection => selection.extensions(readings))
   }
 

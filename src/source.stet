@@ -71,8 +71,6 @@ pub fn outline(file_name: Str, contents: Str) -> Outline {
   var found = Outline {}
   all = lines(file_name, contents)
   for at, line in all {
-    invariant found.preamble.is_prefix_of(all[..at])
-    invariant has_no_heading(found.preamble)
     invariant are_cut_from(found.sections, all[found.preamble.size..at])
 
     spec before = found.sections
@@ -87,7 +85,6 @@ pub fn outline(file_name: Str, contents: Str) -> Outline {
     // Once there's a section, each line goes at the end of the last one.
     prove found.sections.is_empty() or joined(found.sections) == joined(before) + [line] by {
       if not found.sections.is_empty() { joined_ends_with_last(found.sections) }
-      if not before.is_empty() { joined_ends_with_last(before) }
     }
   }
 

@@ -74,9 +74,6 @@ fn add_pick(edit sums: Sums, count: Size, entries: [Choices], entry: Size, pick:
     invariant is_traceable(sums, entries, entry + 1)
     invariant (old sums).keys().is_prefix_of(sums.keys())
       and (old sums).values().is_prefix_of(sums.values())
-    invariant every at in 0..origin {
-      has_count(sums.keys(), entries, grid_of(entries).count((old sums).keys()[at]) + gained)
-    }
 
     sum = sums.key_at(origin).plus(difference)
     proof grid.has_sum(grid_of(entries), sums.keys()[origin], difference, sum)
@@ -104,13 +101,13 @@ fn reachable_sums(entries: [Choices]) -> Sums {
   var sums = Sums()
   sums[first_sum(entries)] = none
   for entry, choices in entries {
-    invariant is_traceable(sums, entries, entry)
+    // The sums are just those that the earlier entries' choices can make.
     invariant is_complete(sums.keys(), entries, entry)
+    invariant is_traceable(sums, entries, entry)
 
     spec earlier = sums
     count = sums.size
     for pick in 1..choices.size {
-      invariant is_traceable(sums, entries, entry + 1)
       invariant earlier.keys().is_prefix_of(sums.keys())
         and earlier.values().is_prefix_of(sums.values())
       invariant every value in choices[..pick] {
@@ -131,7 +128,6 @@ fn first_sum(entries: [Choices]) -> Fraction {
   claim common.has(result) and common.count(result) == count_with(entries, [])
 
   var sum = whole(0)
-  proof grid.has_ratio(common, sum, 0)
   for at, choices in entries {
     invariant common.has(sum)
       and common.count(sum) == entries[..at].sum(each => common.count(each[0]))
@@ -183,7 +179,6 @@ fn trace_back(sums: Sums, position: Size, entries: [Choices]) -> List<Fraction> 
 
   var values = entries.map(choices => choices[0]), at = position
   while sums.value_at(at) is some(change) {
-    invariant at < sums.size and are_drawn_from(values, entries)
     invariant every entry in 0..entries.size {
       entry >= entries_used(sums.values()[at]) or values[entry] == entries[entry][0]
     }

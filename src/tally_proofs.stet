@@ -110,8 +110,6 @@ proof fn total_is_reached(sums: Sums, entries: [Choices], counted: Tally) {
 
   count_with_is_sum(entries, counted.entries)
   count = count_with(entries, counted.entries)
-  prove counted.entries[..entries.size] == counted.entries
-  prove has_count(sums.keys(), entries, count)
   if sums.keys().find_where(sum => grid_of(entries).count(sum) == count) is some(at) {
     adds_up_by_counts(grid_of(entries), counted, sums.keys()[at])
   }

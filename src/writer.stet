@@ -136,8 +136,6 @@ pub fn phrases(system: Grammar, number: Fraction, count: Count) -> List<Phrase> 
     invariant are_confirmed(clear, system, number) and are_confirmed(ambiguous, system, number)
 
     for text in drafts_for(system, number, chosen, count) {
-      invariant are_confirmed(clear, system, number) and are_confirmed(ambiguous, system, number)
-
       if not seen.add(text) { continue }
       phrase = confirm(system, text, number)
       if phrase.misreadings().is_empty() { clear.push(phrase) } else { ambiguous.push(phrase) }
