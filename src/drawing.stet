@@ -79,3 +79,11 @@ pub fn phrases(found: [Phrase]) -> List<Text> {
 
   found.flat_map(phrase => with_readings(phrase))
 }
+
+// Shows a reading, and below it the phrases that another system has for its value.
+pub fn conversion(root: Reading, found: [Phrase]) -> List<Text> {
+  claim result.first() == summary(root) and result.size == 1 + phrases(found).size
+  claim every at, line in phrases(found) { result[at + 1].ends_with(line) }
+
+  [summary(root)] + phrases(found).map(line => "  {line}")
+}

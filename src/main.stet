@@ -93,17 +93,21 @@ fn say(counting: Grammar, words: Words, count: writer.Count) {
 // A reading that has no phrase doesn't stop the others from being converted.
 fn convert(readings: [Frozen<Reading>], target: Grammar, count: writer.Count) {
   claim every reading in readings {
-    any print(lines) returned _ { lines.first() == drawing.summary(reading) }
+    any print(lines) returned _ {
+      lines == drawing.conversion(reading, writer.phrases(target, reading.amount, count))
+    }
   }
 
   var missing = List<Text>()
   for at, each in readings {
     invariant every reading in readings[..at] {
-      any print(lines) returned _ { lines.first() == drawing.summary(reading) }
+      any print(lines) returned _ {
+        lines == drawing.conversion(reading, writer.phrases(target, reading.amount, count))
+      }
     }
 
     phrases = writer.phrases(target, each.amount, count)
-    print([drawing.summary(each)] + drawing.phrases(phrases).map(line => "  {line}"))
+    print(drawing.conversion(each, phrases))
     if phrases.is_empty() { missing.push_unique(each.amount.text()) }
   }
 
@@ -137,6 +141,12 @@ fn test_text(system_file: cli.File, text_file: cli.File, lets: [Line]) -> Bool {
 }
 
 fn run(options: Options) -> u8 {
+  // Each command gets all of the phrase's readings.
+  claim before list(readings) { readings_of returned readings }
+  claim before convert(readings, _, _) { readings_of returned readings }
+  claim before drawing.trees(readings) { readings_of returned readings }
+  claim after drawing.trees(_) returned lines { print(lines) called }
+
   lets = options.lets.map(text => Line { place: "--let", number: 0, text })
   match options.command {
     :read(file, words) => list(readings_of(load_system(file, lets), words))
