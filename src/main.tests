@@ -238,6 +238,27 @@ test "test accepts every candidate that fits" with scenarios {
   })
 }
 
+test "test reports on each of many lists, and on the reading of a total" with scenarios {
+  with_samples(() => {
+    write_file(
+      "long",
+      "[Eggs]\n78\ntotal: two less than four score\n".repeat(20) + "[Cod]\n1\ntotal: 2",
+    )
+    eggs = List.filled_by(20, at => """
+        Eggs: adds up to 78, as stated
+          taking "two less than four score" on line {3 * at + 3} as 78
+      """)
+    report = """
+      the text as written: doesn't fit
+      {eggs.join("\n")}
+        Cod: adds up to 1, which is 1 short of the stated 2
+
+      Nothing fits every total.
+      """
+    expect run_command("test scores.txt long") == CommandResult { ..prints(report), exit_code: 1 }
+  })
+}
+
 test "test checks a text that has no disputed word" with scenarios {
   with_samples(() => {
     write_file("plain", "[Eggs]\nhalf dozen\nsix\ntotal: a dozen")

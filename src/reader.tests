@@ -77,3 +77,20 @@ test "figures count units" {
   expect values(system, "2 li 1d ob") == "481 1/2"
   expect values(system, each("0d", "04d", "1000000d", "-4d", "1,200d")) == ""
 }
+
+test "a rule with one slot is a reading of its own if it adds a word or changes the value" {
+  system =
+    grammar_file.parse("f", "[d]\ntwo = 2\n[number]\n<d>\n<d> = 20 * d\na <d> = d\na<d> = d * 1")
+  expect values(system, "two") == "2, 40"
+  expect analyze(system, "a two").readings.map(found => found.text) == ["a two", "a two"]
+}
+
+test "a rule applies only if all of its conditions hold" {
+  system = grammar_file.parse("f", "[d]\n1..5\n[number]\n<d> = d if d > 1 and d != 3 and d < 5")
+  expect ["1", "2", "3", "4", "5"].map(phrase => values(system, phrase)) == ["", "2", "", "4", ""]
+}
+
+test "meanings are listed in the system's order, whatever their order in the phrase" {
+  system = grammar_file.parse("f", "[w]\na = 1 or 2\nb = 10 or 20\n[number]\n<x:w> <y:w> = x + y")
+  expect analyze(system, each("a b", "b a")).readings[0].usage.text() == "a = 1, b = 10"
+}

@@ -53,6 +53,34 @@ test "each sample has a clear phrase for every number up to 250" {
 
 expect texts(samples.system("sterling"), "1000.75") == ["4 li 3s 4d ob qa"]
 
+test "a rule is used under every combination of its units' meanings" {
+  system = grammar_file.parse(
+    "f",
+    """
+      [unit]
+      a = 0 or 1 or 2 or 3
+      b = 0 or 4 or 8 or 12
+      c = 0 or 16 or 32 or 48
+      [d]
+      one = 1
+      [number]
+      <d> lot = d * (a + b + c)
+      """,
+  )
+  numbers = List.filled_by(64, number => fraction.whole(number))
+  for number in numbers {
+    [phrase] = phrases(system, number, 1) else panic("a number has no phrase")
+    expect phrase.readings.map(found => found.amount) == numbers
+  }
+
+  expect texts(system, "64") == []
+}
+
+test "figures are written only for the whole numbers in their range" {
+  system = grammar_file.parse("f", "[number]\n2..4")
+  expect ["1", "2", "2 1/2", "4", "5"].flat_map(number => texts(system, number)) == ["2", "4"]
+}
+
 test "figures that run together still read back" {
   system = grammar_file.parse("joined", "[f]\n0..99\n[number]\n<a:f><b:f> = a * 60 + b if b < 60")
   expect texts(system, "71") == ["111"]
