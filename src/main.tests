@@ -216,7 +216,8 @@ test "test accepts every candidate that fits" with scenarios {
   with_samples(() => {
     write_file(
       "loose",
-      "let hundred = 100 or 112 or 120 or 132\n[Cod]\na hundred\n110\ntotal: a hundred and five score and ten",
+      "let hundred = 100 or 112 or 120 or 132\n"
+        + "[Cod]\na hundred\n110\ntotal: a hundred and five score and ten",
     )
     expect run_command("test scores.txt loose") == prints("""
       hundred = 100: doesn't fit

@@ -21,6 +21,10 @@ pub fn Usage.agrees_with(self, other: Usage) -> Bool {
 
 // Whether this makes every choice that `needed` does.
 pub fn Usage.settles(self, needed: Usage) -> Bool {
+  // Other claims are worded with this function, so it has its own.
+  claim result == every meaning in needed.meanings { @meanings.has(meaning) }
+  claim if result { @agrees_with(needed) }
+
   needed.meanings.all(meaning => @meanings.has(meaning))
 }
 

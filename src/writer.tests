@@ -63,8 +63,10 @@ test "a rule is used under every combination of its units' meanings" {
       c = 0 or 16 or 32 or 48
       [d]
       one = 1
-      [number]
+      [lots]
       <d> lot = d * (a + b + c)
+      [number]
+      <lots>
       """,
   )
   numbers = List.filled_by(64, number => fraction.whole(number))
