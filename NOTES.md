@@ -8,6 +8,8 @@
   throughout, or six score throughout.
 - Does a total come out if its entries are ambiguous? Taken as yes, if one reading of each makes it
   exact. The report says which readings it took.
+- Is a line such as "subtotal: 20" or "folio 2: total: 20" a supplied total? Taken as no: only the
+  label "total" by itself marks one, and any other line is added up as an entry.
 
 ## Rules that must always hold
 
@@ -35,6 +37,7 @@
 - A rule's formula has to use each of its slots.
 - `--let` overrides a text's `let`, which overrides the system. Its formula can name only words that
   the system defines above that word.
+- If two `let` lines name the same word, only the later one counts.
 - `test` tries every combination of meanings of the words that the text depends on.
 - `test` rejects a candidate under which a phrase has no reading. If the phrase has none under any
   candidate, that's a mistake in the text, and so is disputing a word that no phrase depends on.
