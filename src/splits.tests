@@ -17,7 +17,7 @@ fn splits_of(line: Str, target: Str) -> List<Text> {
   system = grammar_file.parse("f", "{classes_above}\n{line}")
   [:rule(rule)] = system.classes[system.start].forms else panic("the line is a rule")
   value = fraction.parse(target) else panic("the target is a number")
-  Splits(rule, reach_of_classes(system), [], value)
+  Splits(rule, reach_of_classes(system), rule.unit_choices[0].values(), value)
     .map(values => values.map(each => each.text()).join(" "))
     .sorted()
 }
@@ -30,3 +30,4 @@ expect splits_of("half <d> <unit> = (d - 1/2) * unit", "50") == ["3 20"]
 expect splits_of("<a:d> <b:d> = a * b if b > 1", "0") == ["0 2", "0 3"]
 expect splits_of("<d> squared = d * d", "9") == ["3"]
 expect splits_of("<a:unit> <b:unit> = a + b", "500000000000000000000000") == []
+expect splits_of("<d>=d*vast", "2000000000000000000000000") == ["2 1000000000000000000000000"]
