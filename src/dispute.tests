@@ -38,6 +38,13 @@ test "errors in two lists don't cancel, and a half isn't rounded away" {
   expect accepted("[a]\na hundred and a half\ntotal: six score") == []
 }
 
+test "a value isn't accepted by adding up a subtotal that contradicts it" {
+  expect accepted("[a]\na hundred\nsubtotal: 120\n20\ntotal: 240") fails Mistake {
+    place: "text:3",
+    ..,
+  }
+}
+
 test "a word is tested through the units that are built on it" {
   expect accepted("let dozen = 12 or 13\n[a]\na gross\ntotal: 156") == ["dozen = 13"]
 }
