@@ -36,3 +36,11 @@ expect summary(each("[A]\none", "[A]\none\ntotal: one\ntotal: two"))
 
 expect summary("[A]\ntwo scone\ntotal: 40")
   == `f:2: can't read "two scone": nothing fits at "scone"`
+
+test "no line that calls itself a total is added up" {
+  before = each("", "sub", "Sub-", "grand ", "folio 2: ", "summa ", "\u{200f}")
+  after = each("", "s", "is", " of cod", ": cod", ".")
+  label = "{before}{each("total", "TOTAL")}{after}"
+  expect parse("f", "[A]\none\n{label}: one\ntotal: two")
+    .read(samples.system("scores")) fails Mistake { .. }
+}
