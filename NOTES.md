@@ -8,8 +8,9 @@
   throughout, or six score throughout.
 - Does a total come out if its entries are ambiguous? Taken as yes, if one reading of each makes it
   exact. The report says which readings it took.
-- Is a line such as "subtotal: 20" or "folio 2: total: 20" a supplied total? Taken as no: only the
-  label "total" by itself marks one, and any other line is added up as an entry.
+- Should a line such as "subtotal: 20" be checked, and against which entries? For now it's refused,
+  as is any label that has "total" in it among other letters. Each total needs a list of its own.
+  A total under another name, such as "summa", can't be recognized, and is added up as an entry.
 
 ## Rules that must always hold
 
@@ -38,6 +39,7 @@
 - `--let` overrides a text's `let`, which overrides the system. Its formula can name only words that
   the system defines above that word.
 - If two `let` lines name the same word, only the later one counts.
+- A line may have several labels, and is the total if one is "total", as in "folio 2: total: 20".
 - `test` tries every combination of meanings of the words that the text depends on.
 - `test` rejects a candidate under which a phrase has no reading. If the phrase has none under any
   candidate, that's a mistake in the text, and so is disputing a word that no phrase depends on.

@@ -50,9 +50,16 @@ pub fn parse(file_name: Str, contents: Str) -> Document {
   Document { lets, sections: outline.sections }
 }
 
-fn is_total(line: Line) -> Bool {
-  line.text.cut_last(':') is (label, some(_)) and letters.key(unicode.trim(label)) == "total"
+// A line may have several labels, as "folio 2: cod: a hundred" does.
+fn labels(line: Line) -> List<Text> {
+  (before, some(_)) = line.text.cut_last(':') else return []
+  before.split(':').map(label => letters.key(unicode.trim(label)))
 }
+
+fn is_total(line: Line) -> Bool { labels(line).any(label => label == "total") }
+
+// Adding up a subtotal would count its entries twice, and leave it unchecked.
+fn resembles_total(line: Line) -> Bool { labels(line).any(label => label.contains("total")) }
 
 fn without_label(line: Line) -> Str {
   (before, after) = line.text.cut_last(':')
@@ -100,10 +107,17 @@ spec fn Account.is_read_from(self, section: Section, system: Grammar) -> Bool {
 fn read_account(system: Grammar, section: Section) -> Account {
   claim if succeeds { result.is_read_from(section, system) }
 
+  others = section.lines.filter(line => not is_total(line))
+  if others.first_where(line => resembles_total(line)) is some(line) {
+    fail line.mistake(
+      "if this is a total, label it \"total\" in a list of its own, or else reword its label"
+    )
+  }
+
   [total] = section.lines.filter(line => is_total(line))
     else fail section.heading.mistake("[{section.name}] needs exactly one line \"total: PHRASE\"")
 
-  entries = section.lines.filter(line => not is_total(line)).map(line => read_entry(system, line))
+  entries = others.map(line => read_entry(system, line))
   if entries.is_empty() {
     fail section.heading.mistake("[{section.name}] has nothing to add up")
   }

@@ -19,9 +19,12 @@ fn summary(contents: Str) -> Text {
 expect summary("[A]\nfolio 2: cod: a hundred\n2 1/2\nTotal : ten\n[B]\ntotal: 1\none")
   == "A: 100 or 120 + 2 1/2 = 10; B: 1 = 1"
 
-// Only the label "total" marks a total, and lists or lines that repeat all count.
-expect summary("[A]\ntotal cod: one\nsubtotal: one\ntotal: two") == "A: 1 + 1 = 2"
+expect summary("[A]\none\n{each("folio 2: total", "total: cod")}: two") == "A: 1 = 2"
 
+expect summary("[A]\n{each("total cod", "subtotal")}: one\ntotal: two")
+  == `f:2: if this is a total, label it "total" in a list of its own, or else reword its label`
+
+// Lists or lines that repeat all count.
 expect summary("[A]\none\none\ntotal: two\n".repeat(3))
   == "A: 1 + 1 = 2; A: 1 + 1 = 2; A: 1 + 1 = 2"
 
