@@ -1,3 +1,4 @@
+import ./grammar_file
 import ./samples
 
 fn describe(entry: Entry) -> Text {
@@ -5,8 +6,9 @@ fn describe(entry: Entry) -> Text {
   entry.possibilities.map(each => each.amount.text()).join(" or ")
 }
 
-fn summary(contents: Str) -> Text {
-  system = samples.system("scores")
+fn summary(contents: Str) -> Text { summary_in(samples.system("scores"), contents) }
+
+fn summary_in(system: Grammar, contents: Str) -> Text {
   found = parse("f", contents).read(system) catch mistake {
     return "{mistake.place}: {mistake.message}"
   }
@@ -47,3 +49,11 @@ test "no line that calls itself a total is added up" {
   expect parse("f", "[A]\none\n{label}: one\ntotal: two")
     .read(samples.system("scores")) fails Mistake { .. }
 }
+
+test "a colon inside a phrase doesn't end a label" {
+  system = grammar_file.parse("sixties", "[f]\n0..59\n[number]\n<a:f>:<b:f> = a * 60 + b")
+  expect summary_in(system, "[A]\n1:20\ntotal: 80") == "A: 80 = 80"
+}
+
+expect summary("[A]\nthe mill: 2:13:4\ntotal: 4")
+  == `f:2: can't read "2:13:4": nothing fits at "2:13:4"`
