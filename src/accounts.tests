@@ -1,5 +1,6 @@
 import ./grammar_file
 import ./samples
+import ./writer
 
 fn describe(entry: Entry) -> Text {
   if entry.plain_number is some(number) { return number.text() }
@@ -57,3 +58,20 @@ test "a colon inside a phrase doesn't end a label" {
 
 expect summary("[A]\nthe mill: 2:13:4\ntotal: 4")
   == `f:2: can't read "2:13:4": nothing fits at "2:13:4"`
+
+test "a generated phrase means the same in a text, whatever its label and its punctuation" {
+  words = each("1..2", "i = 1\nii = 2", "a:n = 1\ntwa: = 2")
+  link = each(":", ": ", " : ", " ", ";")
+  label = each("", "cod: ", "folio 2:3: cod : ")
+  system = grammar_file.parse("s", "[w]\n{words}\n[number]\n<w>\n<a:w>{link}<b:w> = 2 * a + b")
+  for number in 1..=6 {
+    phrase = writer.phrases(system, fraction.whole(number), 1)[0].text
+    found = summary_in(system, "[A]\n{label}{phrase}\ntotal: {phrase}")
+    if phrase.contains(": ") {
+      // Its first word could as well be a label.
+      expect found.starts_with("f:2: can't tell where the label ends")
+    } else {
+      expect found == "A: {number} = {number}"
+    }
+  }
+}
