@@ -40,6 +40,9 @@
   the system defines above that word.
 - If two `let` lines name the same word, only the later one counts.
 - A line may have several labels, and is the total if one is "total", as in "folio 2: total: 20".
+- A colon with no space after it doesn't end a label if it's between digits, as in "2:13:4", or if
+  the system spells anything with a colon. A line that can be read with its label ending in two
+  places is a mistake. A hyphen settles it, as in "twa:-hund".
 - `test` tries every combination of meanings of the words that the text depends on.
 - `test` rejects a candidate under which a phrase has no reading. If the phrase has none under any
   candidate, that's a mistake in the text, and so is disputing a word that no phrase depends on.

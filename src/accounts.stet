@@ -61,37 +61,72 @@ fn is_total(line: Line) -> Bool { labels(line).any(label => label == "total") }
 // Adding up a subtotal would count its entries twice, and leave it unchecked.
 fn resembles_total(line: Line) -> Bool { labels(line).any(label => label.contains("total")) }
 
-fn without_label(line: Line) -> Str {
-  (before, after) = line.text.cut_last(':')
-  unicode.trim(after else before)
+// Whether the colon between these two texts can end a label. Those in "2:13:4" can't.
+fn may_end_label(system: Grammar, before: Str, after: Str) -> Bool {
+  (next, _) = after.bytes.decode_char(0) else return true
+  is_in_figures = next.is_digit() and before.bytes.last() is some(last) and last.is_digit()
+  next.is_space() or not (is_in_figures or system.has_colon())
 }
 
-// Whether the entry has the line's phrase, with all that the reader makes of it and nothing else.
-spec fn Entry.is_read_from(self, line: Line, system: Grammar) -> Bool {
-  phrase = without_label(line)
+// What the line's phrase may be: the whole line, and then what follows each label.
+fn possible_phrases(system: Grammar, line: Line) -> List<Text> {
+  var phrases: List<Text> = [line.text], rest = line.text[..]
+  while rest.cut(':') is (before, some(after)) {
+    if may_end_label(system, before, after) { phrases.push(unicode.trim(after)) }
+    rest = after
+  }
+
+  phrases
+}
+
+// Whether the entry has all that the reader makes of the phrase, and nothing else.
+spec fn Entry.is_reading_of(self, phrase: Str, system: Grammar) -> Bool {
   readings = reader.analyze(system, phrase).readings
-  @plain_number == fraction.parse(phrase)
+  @phrase == phrase
+    and @plain_number == fraction.parse(phrase)
     and @possibilities.size == readings.size
     and every at, each in readings {
       @possibilities[at].amount == each.amount and @possibilities[at].usage == each.usage
     }
 }
 
+fn read_phrase(system: Grammar, line: Line, phrase: Str) -> Entry? {
+  claim (result is not none) == is_readable(phrase, system)
+  claim if result is some(entry) { entry.is_reading_of(phrase, system) }
+
+  readings = reader.analyze(system, phrase).readings
+  possibilities = readings.map(each => Possibility { amount: each.amount, usage: each.usage })
+  plain_number = fraction.parse(phrase)
+  if possibilities.is_empty() and plain_number is none { return none }
+  Entry { line: line.number, phrase, possibilities, plain_number }
+}
+
+spec fn is_readable(phrase: Str, system: Grammar) -> Bool {
+  reader.analyze(system, phrase).readings.size > 0 or fraction.parse(phrase) is not none
+}
+
+// Whether the entry has the line's phrase, and no other place to end the label gives a reading.
+spec fn Entry.is_read_from(self, line: Line, system: Grammar) -> Bool {
+  phrases = possible_phrases(system, line)
+  (any phrase in phrases { @is_reading_of(phrase, system) })
+    and every phrase in phrases { phrase == @phrase or not is_readable(phrase, system) }
+}
+
 fn read_entry(system: Grammar, line: Line) -> Entry {
   claim if succeeds { result.is_read_from(line, system) }
 
-  phrase = without_label(line)
-  analysis = reader.analyze(system, phrase)
-  possibilities =
-    analysis.readings.map(each => Possibility { amount: each.amount, usage: each.usage })
-  plain_number = fraction.parse(phrase)
-
-  // A typo has to stop the test. It isn't evidence against the candidates.
-  if possibilities.is_empty() and plain_number is none {
-    fail line.mistake(analysis.complaint(phrase))
+  phrases = possible_phrases(system, line)
+  match phrases.filter_map(phrase => read_phrase(system, line, phrase)) {
+    [entry] => entry
+    [longer, shorter, ..] => fail line.mistake(
+      "can't tell where the label ends: is the phrase \"{longer.phrase}\" or \"{shorter.phrase}\"?"
+    )
+    // A typo has to stop the test. It isn't evidence against the candidates.
+    [] => {
+      phrase = phrases[phrases.size - 1]
+      fail line.mistake(reader.analyze(system, phrase).complaint(phrase))
+    }
   }
-
-  Entry { line: line.number, phrase, possibilities, plain_number }
 }
 
 // Whether the account has the section's only total, and an entry for each of its other lines.

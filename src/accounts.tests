@@ -75,3 +75,12 @@ test "a generated phrase means the same in a text, whatever its label and its pu
     }
   }
 }
+
+expect summary("[A]\ncod:two\nfolio 2:two\ntotal:4") == "A: 2 + 2 = 4"
+
+test "a hyphen settles where a label ends" {
+  system = grammar_file.parse("s", "[w]\ntwa: = 2\nhund = 100\n[number]\n<w>\n<w> hund = w * hund")
+  expect summary_in(system, "[A]\ntwa: hund\ntotal: 200")
+    == `f:2: can't tell where the label ends: is the phrase "twa: hund" or "hund"?`
+  expect summary_in(system, "[A]\ntwa:-hund\ntotal: 200") == "A: 200 = 200"
+}

@@ -52,6 +52,14 @@ pub fn Figures.has(self, value: Fraction) -> Bool {
 // One line of a class.
 pub type Form = word(Word) | figures(Figures) | rule(Rule)
 
+fn Form.has_colon(self) -> Bool {
+  match self {
+    :word(word) => word.spellings.any(spelling => spelling.key.has(':'))
+    :figures(_) => false
+    :rule(rule) => rule.pattern.any(piece => piece is :literal(spelling) and spelling.key.has(':'))
+  }
+}
+
 pub data Class { name: Text, forms: List<Form> }
 
 // A slot only refers to an earlier class. So a system has finitely many phrases, and a search of
@@ -67,6 +75,11 @@ pub fn Grammar.words(self) -> List<Word> {
   } else {
     none
   }))
+}
+
+// Whether a phrase may have a colon in it, as "1:20" and "fi:f" do.
+pub fn Grammar.has_colon(self) -> Bool {
+  @classes.any(class => class.forms.any(form => form.has_colon()))
 }
 
 // Every way to settle the meanings of these words, and of the words that they're built on.
