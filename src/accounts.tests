@@ -84,3 +84,5 @@ test "a hyphen settles where a label ends" {
     == `f:2: can't tell where the label ends: is the phrase "twa: hund" or "hund"?`
   expect summary_in(system, "[A]\ntwa:-hund\ntotal: 200") == "A: 200 = 200"
 }
+
+expect summary("[A]\ncod: 20\u{2028}ling: 100\ntotal: 120") == "A: 20 + 100 = 120"
