@@ -96,3 +96,9 @@ test "comments, blank lines and a byte-order mark are skipped" {
   expect found.map(line => "{line.place} {line.text}") == ["f:1 [ digit ]", "f:4 one = 1"]
   expect found[0].heading() == "digit" and found[1].heading() is none
 }
+
+test "every kind of line break ends a line and its comment, and counts once" {
+  breaks = ["\n", "\r\n", "\r", "\u{b}", "\u{c}", "\u{85}", "\u{2028}", "\u{2029}"]
+  found = lines("f", "one # first{each(breaks)}two{each(breaks)}three")
+  expect found.map(line => "{line.place} {line.text}") == ["f:1 one", "f:2 two", "f:3 three"]
+}
