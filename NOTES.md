@@ -28,6 +28,7 @@
 - Spaces, hyphens and commas between words are alike, so figures take no thousands separator.
 - A tab in a spelling or a pattern is written as a space. A direction mark, or a control character
   that isn't a kind of space, is a mistake in the system.
+- Any of Unicode's line breaks ends a line of a file.
 - Joined parts may be typed apart, but separate words may not be joined.
 - No word or part of a phrase is below zero: "five less than two" has no reading.
 - Readings with the same value but different structures are all shown. The smallest value is first.

@@ -6,18 +6,25 @@ pub data Mistake { place: Text, message: Text }
 
 pub data Line { place: Text, number: Int, text: Text }
 
+// Besides LF and CR LF, a file may have old Mac line ends, or those that a word processor pastes.
+fn split_lines(contents: Str) -> List<Str> {
+  contents.lines().flat_map(
+    line => unicode.split_where(
+      line,
+      letter => letter is '\r' | '\u{b}' | '\u{c}' | '\u{85}' | '\u{2028}' | '\u{2029}',
+    )
+  )
+}
+
 fn without_comment(line: Str) -> Str { unicode.trim(line.cut('#').0) }
 
 // Returns the lines that say something, without their comments.
 pub fn lines(file_name: Str, contents: Str) -> List<Line> {
   claim result.map(line => line.text[..])
-    == contents.trim_prefix("\u{feff}")
-      .lines()
-      .map(line => without_comment(line))
-      .filter(text => not text.is_empty())
+    == split_lines(contents).map(line => without_comment(line)).filter(text => not text.is_empty())
 
   var kept = List<Line>()
-  for index, line in contents.trim_prefix("\u{feff}").lines() {
+  for index, line in split_lines(contents) {
     text = without_comment(line)
     number = index + 1
     if not text.is_empty() {
