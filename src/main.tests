@@ -271,3 +271,10 @@ test "test checks a text that has no disputed word" with scenarios {
       """)
   })
 }
+
+test "a second --let for a word doesn't silently replace the first" with scenarios {
+  with_samples(() => {
+    expect run_command("test scores.txt herring.txt --let hundred=120 --let hundred=100")
+      == complains(2, `--let: "hundred" is given twice, so join its values with "or"`)
+  })
+}
