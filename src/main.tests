@@ -278,3 +278,41 @@ test "a second --let for a word doesn't silently replace the first" with scenari
       == complains(2, `--let: "hundred" is given twice, so join its values with "or"`)
   })
 }
+
+type Name = hundred | hundreds | dozen
+type Let { name: Name, value: u8, is_in_text: Bool }
+type Lets = List<Let> where it.size <= 4
+
+fn Let.word(self) -> Text { @name.name.trim_suffix("s") }
+
+test "each supplied value is tried, unless --let overrides it or it's refused" (lets: Lets)
+    with scenarios {
+  with_samples(() => {
+    var text = "", command = "test scores.txt text"
+    for each in lets {
+      definition = "{each.name.name}={each.value}"
+      if each.is_in_text {
+        text.add("let {definition}\n")
+      } else {
+        command.add(" --let {definition}")
+      }
+    }
+
+    write_file("text", "{text}[A]\na hundred\ntotal: a dozen")
+    outcome = run_command(command)
+    has_repeat = Set.of(lets.map(each => (each.word(), each.is_in_text))).size < lets.size
+    if outcome.exit_code == 2 {
+      expect has_repeat and outcome.stderr.contains("is given twice")
+      return
+    }
+
+    for each in lets {
+      is_overridden =
+        each.is_in_text and lets.any(other => not other.is_in_text and other.word() == each.word())
+      expect is_overridden
+        or [":", ","].any(end => outcome.stdout.contains("{each.word()} = {each.value}{end}"))
+    }
+
+    expect not has_repeat
+  })
+}
