@@ -39,7 +39,7 @@
 - A rule's formula has to use each of its slots.
 - `--let` overrides a text's `let`, which overrides the system. Its formula can name only words that
   the system defines above that word.
-- If two `let` lines name the same word, only the later one counts.
+- Two `let` lines for one word are a mistake, and so are two `--let` options.
 - A line may have several labels, and is the total if one is "total", as in "folio 2: total: 20".
 - A colon with no space after it doesn't end a label if it's between digits, as in "2:13:4", or if
   the system spells anything with a colon. A line that can be read with its label ending in two

@@ -24,6 +24,10 @@ fn split_equation(line: Line) -> (Str, Str) {
   (unicode.trim(left), right)
 }
 
+fn Redefinition.new(line: Line) -> Redefinition {
+  Redefinition { key: letters.key(split_equation(line).0), line }
+}
+
 fn parse_definition(line: Line, slots: [Text]) -> Definition {
   (_, text) = split_equation(line)
   formula_syntax.parse(text, slots) catch malformed { fail line.mistake(malformed.message) }
@@ -301,29 +305,31 @@ fn Builder.add_class(edit self, section: source.Section) {
   @classes.push(Class { name, forms })
 }
 
-fn Builder.check_redefinitions(self) {
-  for each in @redefinitions {
-    match @words.count(word => word.is_spelled(each.key)) {
-      0 => fail each.line.mistake("the system has no word \"{each.key}\"")
-      1 => {}
-      else => fail each.line.mistake("the system defines \"{each.key}\" more than once")
+// Each has to name one word of the system, and a different one.
+fn Builder.check_redefinitions(self, lines: [Line]) {
+  var named = Set<Int>()
+  for line in lines {
+    key = Redefinition(line).key
+    match @words.filter(word => word.is_spelled(key)) {
+      [word] => if not named.add(word.line) {
+        fail line.mistake(
+          "\"{word.spellings[0].text}\" is given twice, so join its values with \"or\""
+        )
+      }
+      [] => fail line.mistake("the system has no word \"{key}\"")
+      else => fail line.mistake("the system defines \"{key}\" more than once")
     }
   }
 }
 
-// If several redefinitions name one word, the last is used.
-pub fn parse(file_name: Str, contents: Str, redefinitions: [Line] = []) -> Grammar {
+// `lets` replace the values of the system's words, and `overrides` replace those in turn.
+pub fn parse(file_name: Str, contents: Str, lets: [Line] = [], overrides: [Line] = []) -> Grammar {
   outline = source.outline(file_name, contents)
   if outline.preamble is [line, ..] { fail line.mistake("expected a heading such as [digit]") }
-  var builder = Builder {
-    redefinitions: redefinitions.map(line => Redefinition {
-      key: letters.key(split_equation(line).0),
-      line,
-    }),
-  }
-
+  var builder = Builder { redefinitions: (lets + overrides).map(line => Redefinition(line)) }
   for section in outline.sections { builder.add_class(section) }
-  builder.check_redefinitions()
+  builder.check_redefinitions(lets)
+  builder.check_redefinitions(overrides)
   start = builder.find_class("number")
     else fail Mistake { place: file_name, message: "there's no [number] class for whole phrases" }
 

@@ -41,8 +41,8 @@ Wording is cli.Cli { count as "-n --count N" }
 // The question was well formed, but the system has no answer to it.
 type Unanswerable { message: Text }
 
-fn load_system(file: cli.File, lets: [Line]) -> Grammar {
-  grammar_file.parse(file.text(), io.read_text(file.path()), lets)
+fn load_system(file: cli.File, lets: [Line], text_lets: [Line] = []) -> Grammar {
+  grammar_file.parse(file.text(), io.read_text(file.path()), text_lets, overrides: lets)
 }
 
 fn readings_of(counting: Grammar, words: Words) -> List<Frozen<Reading>> {
@@ -133,7 +133,7 @@ fn test_text(system_file: cli.File, text_file: cli.File, lets: [Line]) -> Bool {
   }
 
   document = accounts.parse(text_file.text(), io.read_text(text_file.path()))
-  counting = load_system(system_file, document.lets + lets)
+  counting = load_system(system_file, lets, text_lets: document.lets)
   lists = document.read(counting)
   trials = dispute.trials(counting, lists)
   print(verdict.report(lists, trials))
