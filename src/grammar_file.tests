@@ -13,6 +13,11 @@ fn complaint(contents: Str) -> Text {
 expect last_senses("dozen | dozens = 12\ngross = 12 dozens\ngreat gross = 12 gross") == ["1728 ()"]
 expect last_senses("score = 20\nhundred = 100 or 5 score") == ["100 (hundred = 100)"]
 
+expect last_senses("sept = 7\ndix = 10\ndix-sept = 17\ntas = 2 dix-sept") == ["34 ()"]
+
+expect complaint("[number]\nsix = 6\nninety = 90\nhundred = ninety-six")
+  == `f:4: "ninety-six" isn't a word that's defined earlier. To subtract, put spaces around "-"`
+
 test "a unit follows the meaning of the word that it's built on" {
   units = "hundred = 100 or 120\nthousand = 10 hundred"
   expect last_senses(units) == ["1000 (hundred = 100)", "1200 (hundred = 120)"]
