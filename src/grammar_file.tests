@@ -1,3 +1,5 @@
+import ./reader
+
 // Lists the senses of the last word in a [number] class that has these lines.
 fn last_senses(lines: Str) -> List<Text> {
   parsed = parse("f", "[number]\n{lines}")
@@ -33,6 +35,24 @@ test "a value that repeats is kept under each meaning of the words that it's bui
   ]
   expect last_senses("a = 1 or 2\nb = 1 or 2\nc = a + b")
     == ["2 (a = 1, b = 1)", "3 (a = 1, b = 2)", "3 (a = 2, b = 1)", "4 (a = 2, b = 2)"]
+}
+
+test "a name means the same in a formula as in a phrase, however its gaps are written" {
+  spelling = "quatre{each(" ", "-")}vingt{each(" ", "-")}dix"
+  name = "Quatre{each(" ", "-", "‐")}vingt{each(" ", "-", "‐")}dix"
+  (line, expected) = each(
+    ("tas <x:w> = x + {name}", 190),
+    ("tas <x:w> = x-{name}", 10),
+    ("tas <x:w> = 2 {name}-x", 80),
+    ("tas <x:w> = x + {name}-1", 189),
+    ("tas <x:w> = x if {name} = 90", 100),
+    ("tas <dix:w> = dix + {name}", 190),
+    ("tas <{spelling}:w> = {name}", 100),
+  )
+  words = "quatre = 4\ndix = 10\nvingt = 20\nquatre-vingt = 80\n{spelling} = 90\ncent = 100"
+  system = parse("f", "[w]\n{words}\n[number]\n{line}")
+  expect reader.analyze(system, "tas cent").readings.map(found => found.amount)
+    == [fraction.whole(expected)]
 }
 
 test "mistakes in headings" {
