@@ -36,6 +36,9 @@
   for each choice of meanings. It first tries to do without the words that have several meanings.
 - A spelling may be defined twice, as "third" for 3 and for 1/3. Those are two words, and neither can
   then be disputed or named in a later formula.
+- In a formula, a hyphen between two names joins them if that spells a word or a slot, as in
+  `dix-sept`. If not, it subtracts when one of them is a slot, and is a mistake otherwise. With a
+  space beside it, it always subtracts.
 - A rule's formula has to use each of its slots.
 - `--let` overrides a text's `let`, which overrides the system. Its formula can name only words that
   the system defines above that word.

@@ -8,6 +8,7 @@
 import unicode
 import ./formula { Comparison, Condition, Formula }
 import ./fraction { Fraction }
+import ./grammar { Word }
 import ./letters
 
 pub data Definition {
@@ -19,7 +20,7 @@ pub data Definition {
 pub data Malformed { message: Text }
 
 type Kind = figure | name | symbol
-type Token { kind: Kind, text: Text }
+type Token { kind: Kind, text: Text, follows_space: Bool = false }
 
 fn is_symbol(letter: Char) -> Bool {
   letter is '+' | '-' | '*' | '×' | '/' | '(' | ')' | '<' | '>' | '=' | '!' | ','
@@ -38,15 +39,22 @@ fn first_token(text: Str) -> Token {
 fn tokenize(text: Str) -> List<Token> {
   var tokens = List<Token>(), rest = unicode.trim(text)
   while not rest.is_empty() {
-    token = first_token(rest)
-    rest = unicode.trim(rest[token.text.size..])
+    trimmed = unicode.trim(rest)
+    token = Token { ..first_token(trimmed), follows_space: trimmed.size < rest.size }
+    rest = trimmed[token.text.size..]
     tokens.push(token)
   }
 
   tokens
 }
 
-type Parser { tokens: List<Token>, at: Size = 0, variables: List<Text> }
+type Parser {
+  tokens: List<Token>,
+  at: Size = 0,
+  variables: List<Text>,
+  slots: [Text],
+  words: [Word],
+}
 
 fn Parser.sees(self, kind: Kind) -> Bool { @tokens.get(@at)?.kind == kind }
 
@@ -82,15 +90,56 @@ fn Parser.number(edit self) -> Fraction {
   first.plus(top.times(@reciprocal()))
 }
 
-// A name may have several words, as "great gross" does.
-fn Parser.variable(edit self) -> Formula {
-  var words = List<Text>()
-  while @sees(:name) {
-    words.push(@tokens[@at].text)
-    @at += 1
+// Whether this token is a "-" that touches both the token before it and a name after it.
+fn Parser.is_hyphen(self, at: Size) -> Bool {
+  @tokens[at..] is [dash, next, ..]
+    and dash.text == "-"
+    and next.kind == :name
+    and not dash.follows_space
+    and not next.follows_space
+}
+
+fn Parser.after_names(self, start: Size) -> Size {
+  var end = start
+  while @tokens.get(end)?.kind == :name { end += 1 }
+  end
+}
+
+fn Parser.written(self, start: Size, end: Size) -> Text {
+  @tokens[start..end]
+    .map(token => if token.follows_space { " {token.text}" } else { token.text })
+    .join("")
+    .trim()
+}
+
+// Returns the name that starts here, and where it ends. It may have several words, as "great gross"
+// does, and it takes in hyphens if that spells a slot or a word, such as "dix-sept".
+fn Parser.name_at(self, start: Size) -> (Text, Size) {
+  var end = @after_names(start), further = end
+  while @is_hyphen(further) {
+    further = @after_names(further + 1)
+    longer = letters.key(@written(start, further))
+    if @slots.has(longer) or @words.any(word => word.is_spelled(longer)) { end = further }
   }
 
-  name = letters.key(words.join(" "))
+  (letters.key(@written(start, end)), end)
+}
+
+fn Parser.variable(edit self) -> Formula {
+  (name, end) = @name_at(@at)
+
+  // With a slot, "centum-lack" is a subtraction. But nobody means 84 by "ninety-six".
+  if @is_hyphen(end) {
+    (next, next_end) = @name_at(end + 1)
+    if not @slots.has(name) and not @slots.has(next) {
+      fail Malformed {
+        message: "\"{@written(@at, next_end)}\" isn't a word that's defined earlier. "
+          + `To subtract, put spaces around "-"`,
+      }
+    }
+  }
+
+  @at = end
   if @variables.find(name) is some(index) { return :variable(index) }
   @variables.push(name)
   :variable(@variables.size - 1)
@@ -158,8 +207,8 @@ fn Parser.definition(edit self) -> Definition {
   Definition { alternatives, conditions, variables: @variables }
 }
 
-pub fn parse(text: Str, slots: [Text]) -> Definition {
-  var parser = Parser { tokens: tokenize(text), variables: copy slots }
+pub fn parse(text: Str, slots: [Text], words: [Word] = []) -> Definition {
+  var parser = Parser { tokens: tokenize(text), variables: copy slots, slots, words }
   parser.definition() catch TooDeep(_) {
     fail Malformed { message: "the parentheses are nested too deeply" }
   }

@@ -14,6 +14,8 @@ expect worked("10 - (b - a)") == "10 - (b - a) = 9"
 expect worked("5 score or 6 Score") == "5 × score = 20; 6 × score = 24"
 expect worked("2 1/2 great gross") == "2 1/2 × great gross = 10"
 expect worked("b/20/12") == "b × 1/20 × 1/12 = 1/80"
+expect worked("b-a") == "b - a = 1" and worked("centum-a") == "centum - a = 2"
+expect worked(each("ninety - six", "ninety -six", "ninety- six")) == "ninety - six = -1"
 expect worked("0.25") == "1/4 = 1/4"
 
 expect worked("") == "expected a number or a name at the end"

@@ -28,9 +28,9 @@ fn Redefinition.new(line: Line) -> Redefinition {
   Redefinition { key: letters.key(split_equation(line).0), line }
 }
 
-fn parse_definition(line: Line, slots: [Text]) -> Definition {
+fn Builder.parse_definition(self, line: Line, slots: [Text]) -> Definition {
   (_, text) = split_equation(line)
-  formula_syntax.parse(text, slots) catch malformed { fail line.mistake(malformed.message) }
+  formula_syntax.parse(text, slots, @words) catch malformed { fail line.mistake(malformed.message) }
 }
 
 // Spellings are joined to make phrases. These checks make sure that joining them can't change their
@@ -155,14 +155,14 @@ fn Builder.parse_senses(
 
   // Each alternative is kept under every meaning of the words that it's built on.
   claim if succeeds {
-    parsed = parse_definition(replacement else original, [])
+    parsed = @parse_definition(replacement else original, [])
     every formula in parsed.alternatives {
       has_alternative(result, formula, @unit_choices(replacement else original, parsed.variables))
     }
   }
 
   line = replacement else original
-  definition = parse_definition(line, [])
+  definition = @parse_definition(line, [])
   if not definition.conditions.is_empty() {
     fail line.mistake("only a line with slots takes \"if\"")
   }
@@ -256,7 +256,7 @@ fn Builder.parse_rule(self, line: Line) -> Rule {
   (left, right) = line.text.cut('=')
   pattern = @parse_pattern(line, unicode.trim(left))
   definition = if right is not none {
-    parse_definition(line, pattern.slot_names)
+    @parse_definition(line, pattern.slot_names)
   } else if pattern.pieces.size == 1 {
     Definition { alternatives: [:variable(0)], conditions: [], variables: pattern.slot_names }
   } else {
