@@ -78,6 +78,18 @@ test "a rule is used under every combination of its units' meanings" {
   expect texts(system, "64") == []
 }
 
+// Ones and twos that may be bracketed in any way, so that many structures share each phrase.
+fn bracketed(depth: Int) -> Grammar {
+  var text = "[c0]\none = 1\ntwo = 2\n"
+  for level in 0..depth {
+    text.add("[c{level + 1}]\n<c{level}>\n<a:c{level}> <b:c{level}> = a + b\n")
+  }
+
+  grammar_file.parse("bracketed", "{text}[number]\n<c{depth}>")
+}
+
+expect texts(bracketed(4), "6", count: 10).size == 10
+
 test "figures are written only for the whole numbers in their range" {
   system = grammar_file.parse("f", "[number]\n2..4")
   expect ["1", "2", "2 1/2", "4", "5"].flat_map(number => texts(system, number)) == ["2", "4"]
