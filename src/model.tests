@@ -238,8 +238,10 @@ fn check_writer(generated: System, limit: Size? = none) {
     all = writer.phrases(system, exact(value), 100_000).map(phrase => phrase.text)
     expect all.sorted() == expected.keys().sorted()
 
-    // The shortlist doesn't lose a number's last phrase.
-    expect writer.phrases(system, exact(value), 1).size == min(expected.size, 1)
+    // The shortlist doesn't lose a phrase that was asked for.
+    for count in [1, 20] {
+      expect writer.phrases(system, exact(value), count).size == min(expected.size, count)
+    }
   }
 }
 

@@ -90,6 +90,15 @@ fn bracketed(depth: Int) -> Grammar {
 
 expect texts(bracketed(4), "6", count: 10).size == 10
 
+test "as many phrases are given as were asked for, if there are that many" {
+  system = bracketed(each(3, 4))
+  number = "{each(5..9)}"
+  all = texts(system, number, count: 100_000)
+  for count in [1, 10, 19, 20, 21, 30, 40] {
+    expect Set.of(texts(system, number, count)).size == min(count, all.size)
+  }
+}
+
 test "figures are written only for the whole numbers in their range" {
   system = grammar_file.parse("f", "[number]\n2..4")
   expect ["1", "2", "2 1/2", "4", "5"].flat_map(number => texts(system, number)) == ["2", "4"]
