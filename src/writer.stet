@@ -20,8 +20,11 @@ type Writer {
   known: Map<(Size, Fraction), List<Text>> = Map(),  // By class and value.
 }
 
+// A text that's built in several ways counts once.
 fn best_of(take drafts: List<Draft>, limit: Int) -> List<Draft> {
+  var seen = Set<Text>()
   drafts.sort_by(draft => (draft.rank, draft.text.char_count()))
+  drafts.retain(draft => seen.add(draft.text))
   drafts.truncate(limit)
   drafts
 }
@@ -51,12 +54,13 @@ fn Writer.fill(edit self, system: Grammar, rule: Rule, values: [Fraction]) -> Li
 
 fn Writer.write_rule(edit self, system: Grammar, rule: Rule, value: Fraction) -> List<Text> {
   units = rule.unit_choices.first_where(choice => @usage.settles(choice.usage)) else return []
-  var drafts = List<Draft>(), splits_used = 0
+  var drafts = List<Draft>(), texts = Set<Text>(), splits_used = 0
   for values in Splits(rule, @reaches, units.values(), value) {
     found = @fill(system, rule, values)
     if not found.is_empty() { splits_used += 1 }
+    for draft in found { texts.add(draft.text) }
     drafts.append(found)
-    if splits_used == @limit { break }
+    if splits_used >= @limit and texts.size >= @limit { break }
   }
 
   best_of(drafts, @limit).map(draft => draft.text)
