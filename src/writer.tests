@@ -99,6 +99,22 @@ test "as many phrases are given as were asked for, if there are that many" {
   }
 }
 
+// Terms of a digit and a power of the base, from the largest down, as in Chinese.
+fn descending(base: Int, places: Int) -> Grammar {
+  var text = "[digit]\n1..{base - 1}\n[unit]\n"
+  for power in 1..=7 { text.add("u{power} = {base.pow(power)}\n") }
+  text.add("[c1]\n<digit>\n<digit> <unit> = digit * unit\n")
+  for level in 1..places {
+    text.add("[c{level + 1}]\n<c{level}>\n<a:c1> <b:c{level}> = a + b if b < a\n")
+  }
+
+  grammar_file.parse("descending", "{text}[number]\n<c{places}>")
+}
+
+test "a system of digits and units doesn't hang on a five-figure number" {
+  expect texts(descending(10, 5), "51984") == ["5 u4 1 u3 9 u2 8 u1 4"]
+}
+
 test "figures are written only for the whole numbers in their range" {
   system = grammar_file.parse("f", "[number]\n2..4")
   expect ["1", "2", "2 1/2", "4", "5"].flat_map(number => texts(system, number)) == ["2", "4"]
