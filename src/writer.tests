@@ -115,6 +115,16 @@ test "a system of digits and units doesn't hang on a five-figure number" {
   expect texts(descending(10, 5), "51984") == ["5 u4 1 u3 9 u2 8 u1 4"]
 }
 
+type Base = Int where 2 <= it <= 20
+
+test "a system of digits and units has a phrase for each number, in any base" (
+  base: Base,
+  pick: u32,
+) {
+  number = base.pow(5) - 1 - Int(pick) % (base.pow(5) - 1)
+  expect texts(descending(base, 5), "{number}").size == 1
+}
+
 test "figures are written only for the whole numbers in their range" {
   system = grammar_file.parse("f", "[number]\n2..4")
   expect ["1", "2", "2 1/2", "4", "5"].flat_map(number => texts(system, number)) == ["2", "4"]
