@@ -16,6 +16,11 @@ pub fn stepping(low: Fraction, high: Fraction, step: Fraction) -> Span {
 pub fn Span.is_single(self) -> Bool { @low == @high }
 pub fn Span.width(self) -> Fraction { @high.minus(@low) }
 
+pub fn Span.count(self) -> Fraction {
+  steps = @width().over(@step) else return whole(1)
+  steps.plus(whole(1))
+}
+
 pub fn Span.has(self, value: Fraction) -> Bool {
   if value.is_below(@low) or @high.is_below(value) { return false }
   @is_single() or (value.minus(@low).over(@step) is some(steps) and steps.is_whole())

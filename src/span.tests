@@ -15,6 +15,7 @@ fn Sample.span(self) -> Span {
 }
 
 test "a span has its own values and no others" (sample: Sample) {
+  expect sample.span().count() == whole(sample.count)
   for count in -15..45 {
     expect sample.span().has(sixths(count)) == sample.values().has(sixths(count))
   }

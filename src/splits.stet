@@ -1,26 +1,70 @@
 // Runs a rule backward: finds the values for its slots that make a given number. It narrows the
 // slots by bisection, so a class with a trillion values is never listed.
-import ./fraction { Fraction }
+import ./formula { Formula }
+import ./fraction { Fraction, whole }
 import ./grammar { Form, Grammar, Rule }
 import ./span { Span }
 
+// A rule's values are listed only up to this many. It affects the speed, and not what can be found.
+const max_listed = 10_000
+
 // The values that a class may have. If there are branches, each value is in one of them, which
 // keeps a sparse class, such as one of units, from looking like everything between its ends.
-pub type Reach { bounds: Span, branches: List<Frozen<Reach>> = [] }
+pub type Reach {
+  bounds: Span,
+  count: Fraction,  // It has no more values than this.
+  branches: List<Frozen<Reach>> = [],
+}
 
-fn within(take bounds: Span) -> Frozen<Reach> { Frozen.of(Reach { bounds }) }
+fn within(take bounds: Span) -> Frozen<Reach> { Frozen.of(Reach { count: bounds.count(), bounds }) }
 
 fn any_of(take branches: List<Frozen<Reach>>) -> Frozen<Reach> {
   if branches is [only] { return only }
-  var bounds = branches[0].bounds
-  for branch in branches { bounds = bounds.union(branch.bounds) }
-  Frozen.of(Reach { bounds, branches })
+  var bounds = branches[0].bounds, count = whole(0)
+  for branch in branches {
+    bounds = bounds.union(branch.bounds)
+    count = count.plus(branch.count)
+  }
+
+  Frozen.of(Reach { bounds, count, branches })
+}
+
+// Just these values, which are in order. As in a span, the upper half is tried first.
+fn one_of(values: [Fraction]) -> Frozen<Reach> {
+  if values is [only] { return within(span.single(only)) }
+  middle = values.size / 2
+  any_of([one_of(values[middle..]), one_of(values[..middle])])
 }
 
 fn Reach.narrowings(self) -> List<Frozen<Reach>> {
   if not @branches.is_empty() { return @branches }
   (lower, upper) = @bounds.halves() else panic("a single value isn't narrowed")
   [within(upper), within(lower)]
+}
+
+fn Reach.values(self) -> List<Fraction> {
+  if @bounds.is_single() { [@bounds.low] } else { @narrowings().flat_map(part => part.values()) }
+}
+
+// A digit times a unit has few values, far apart. They're listed, or a search would try everything
+// in between.
+fn reach_of_formula(formula: Formula, variables: [Frozen<Reach>]) -> Frozen<Reach> {
+  if formula is :variable(index) { return variables[index] }
+  bounds = span.of_formula(formula, variables.map(each => each.bounds))
+  var count = whole(1)
+  for variable in variables { count = count.times(variable.count) }
+  is_sparse = count.plus(count).is_below(bounds.count())
+  if not is_sparse or whole(max_listed).is_below(count) { return within(bounds) }
+
+  var combinations: List<List<Fraction>> = [[]]
+  for variable in variables {
+    values = variable.values()
+    combinations = combinations.flat_map(chosen => values.map(value => chosen + [value]))
+  }
+
+  var results = Set.of(combinations.map(values => formula.evaluate(values))).keys()
+  results.sort_with((a, b) => a.is_below(b))
+  one_of(results)
 }
 
 // The reach of each of a rule's variables.
@@ -33,11 +77,9 @@ fn variables_of(rule: Rule, classes: [Frozen<Reach>], units: [Fraction]) -> List
 fn reach_of_form(form: Form, classes: [Frozen<Reach>]) -> Frozen<Reach> {
   match form {
     :word(word) => any_of(word.senses.map(sense => within(span.single(sense.amount))))
-    :figures(range) => within(span.stepping(range.low, range.high, fraction.whole(1)))
+    :figures(range) => within(span.stepping(range.low, range.high, whole(1)))
     :rule(rule) => any_of(rule.unit_choices.map(units => {
-      variables = variables_of(rule, classes, units.values())
-      if rule.formula is :variable(index) { return variables[index] }
-      within(span.of_formula(rule.formula, variables.map(each => each.bounds)))
+      reach_of_formula(rule.formula, variables_of(rule, classes, units.values()))
     }))
   }
 }

@@ -113,12 +113,6 @@ fn Phrase.misreadings(self) -> List<Frozen<Reading>> {
 
 pub type Count = Int where it >= 1, "has to be at least 1"
 
-fn drafts_for(system: Grammar, number: Fraction, usage: Usage, count: Count) -> List<Text> {
-  reaches = splits.reach_of_classes(system)
-  var writer = Writer { usage, limit: max(count, shortlist), reaches }
-  writer.write_class(system, system.start, number)
-}
-
 // Whether each phrase is for this number, and has every reading that the reader finds for it.
 spec fn are_confirmed(found: [Phrase], system: Grammar, number: Fraction) -> Bool {
   every phrase in found {
@@ -131,6 +125,7 @@ spec fn are_confirmed(found: [Phrase], system: Grammar, number: Fraction) -> Boo
 pub fn phrases(system: Grammar, number: Fraction, count: Count) -> List<Phrase> {
   claim are_confirmed(result, system, number)
 
+  reaches = splits.reach_of_classes(system)
   var clear = List<Phrase>(), ambiguous = List<Phrase>(), seen = Set<Text>()
 
   // The empty usage comes first, to try doing without the words that have several meanings.
@@ -139,7 +134,8 @@ pub fn phrases(system: Grammar, number: Fraction, count: Count) -> List<Phrase> 
   for chosen in usages {
     invariant are_confirmed(clear, system, number) and are_confirmed(ambiguous, system, number)
 
-    for text in drafts_for(system, number, chosen, count) {
+    var writer = Writer { usage: chosen, limit: max(count, shortlist), reaches }
+    for text in writer.write_class(system, system.start, number) {
       if not seen.add(text) { continue }
       phrase = confirm(system, text, number)
       if phrase.misreadings().is_empty() { clear.push(phrase) } else { ambiguous.push(phrase) }
