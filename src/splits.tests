@@ -10,6 +10,8 @@ const classes_above = """
   score = 20
   myriad = 10000
   vast = 1000000000000000000000000
+  [any]
+  1..999999999999
   [number]
   """
 
@@ -31,3 +33,5 @@ expect splits_of("<a:d> <b:d> = a * b if b > 1", "0") == ["0 2", "0 3"]
 expect splits_of("<d> squared = d * d", "9") == ["3"]
 expect splits_of("<a:unit> <b:unit> = a + b", "500000000000000000000000") == []
 expect splits_of("<d>=d*vast", "2000000000000000000000000") == ["2 1000000000000000000000000"]
+
+expect splits_of("<a:any> less than <b:any> = b - a if a < b", "0") == []
