@@ -1,6 +1,6 @@
 // Runs a rule backward: finds the values for its slots that make a given number. It narrows the
 // slots by bisection, so a class with a trillion values is never listed.
-import ./formula { Formula }
+import ./formula { Condition, Formula }
 import ./fraction { Fraction, whole }
 import ./grammar { Form, Grammar, Rule }
 import ./span { Span }
@@ -98,6 +98,7 @@ pub fn reach_of_classes(system: Grammar) -> List<Frozen<Reach>> {
 pub type Splits {
   rule: read Rule,
   target: Fraction,
+  conditions: List<Condition>,  // The rule's, both as written and as they bear on the target.
   pending: List<List<Frozen<Reach>>>,
   seen: Set<List<Fraction>> = Set(),  // Branches overlap, so a split can turn up twice.
 }
@@ -110,7 +111,27 @@ pub fn Splits.new(
 ) -> Splits {
   from rule
 
-  Splits { rule, target, pending: [variables_of(rule, classes, units)] }
+  conditions = rule.conditions
+    + rule.conditions.map(condition => given_result(condition, rule.formula, target))
+  Splits { rule, target, conditions, pending: [variables_of(rule, classes, units)] }
+}
+
+// Restates a condition for the splits in which the formula gives the target. Spans alone can't tell
+// that "b - a if a < b" never gives 0, short of trying each a.
+fn given_result(condition: Condition, formula: Formula, target: Fraction) -> Condition {
+  known = Formula.number(target)
+  zero = Formula.number(whole(0))
+  if formula == condition.left {
+    Condition { ..condition, left: known }
+  } else if formula == condition.right {
+    Condition { ..condition, right: known }
+  } else if formula == :operation(:minus, condition.left, condition.right) {
+    Condition { ..condition, left: known, right: zero }
+  } else if formula == :operation(:minus, condition.right, condition.left) {
+    Condition { ..condition, left: zero, right: known }
+  } else {
+    condition
+  }
 }
 
 // The unsettled variable that matters most, in that settling it leaves the narrowest result.
@@ -131,7 +152,7 @@ fn most_significant(rule: Rule, bounds: [Span]) -> Size? {
 fn Splits.is_possible(self, bounds: [Span]) -> Bool {
   bounds.all(variable => not variable.high.is_negative())
     and span.of_formula(@rule.formula, bounds).has(@target)
-    and @rule.conditions.all(condition => span.may_hold(condition, bounds))
+    and @conditions.all(condition => span.may_hold(condition, bounds))
 }
 
 fn Splits.narrow(edit self, variables: [Frozen<Reach>], index: Size) {
