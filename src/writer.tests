@@ -125,6 +125,18 @@ test "a system of digits and units has a phrase for each number, in any base" (
   expect texts(descending(base, 5), "{number}").size == 1
 }
 
+// Weights that each have three meanings, and that may be followed by odd pounds.
+fn weights(count: Int) -> Grammar {
+  var text = "[count]\n1..99\n[unit]\n"
+  for n in 1..=count { text.add("u{n} = {100 * n} or {112 * n} or {120 * n}\n") }
+  text.add("[number]\n<count>\n<count> <unit> and <odd:count> = count * unit + odd")
+  grammar_file.parse("weights", text)
+}
+
+test "a dozen disputed units don't make say hang" {
+  expect texts(weights(12), "113", count: 3).sorted() == ["1 u1 and 1", "1 u1 and 13"]
+}
+
 test "figures are written only for the whole numbers in their range" {
   system = grammar_file.parse("f", "[number]\n2..4")
   expect ["1", "2", "2 1/2", "4", "5"].flat_map(number => texts(system, number)) == ["2", "4"]
