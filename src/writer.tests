@@ -137,6 +137,19 @@ test "a dozen disputed units don't make say hang" {
   expect texts(weights(12), "113", count: 3).sorted() == ["1 u1 and 1", "1 u1 and 13"]
 }
 
+test "among forty disputed units, each phrase for a number is found" (number: u16) {
+  var expected = Set<Text>()
+  if 1 <= number <= 99 { expected.add("{number}") }
+  for n in 1..=40 {
+    for unit in [100 * n, 112 * n, 120 * n] {
+      (count, odd) = (Int(number) / unit, Int(number) % unit)
+      if 1 <= count <= 99 and 1 <= odd <= 99 { expected.add("{count} u{n} and {odd}") }
+    }
+  }
+
+  expect Set.of(texts(weights(40), "{number}", count: 1000)) == expected
+}
+
 test "figures are written only for the whole numbers in their range" {
   system = grammar_file.parse("f", "[number]\n2..4")
   expect ["1", "2", "2 1/2", "4", "5"].flat_map(number => texts(system, number)) == ["2", "4"]
