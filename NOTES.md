@@ -33,7 +33,8 @@
 - No word or part of a phrase is below zero: "five less than two" has no reading.
 - Readings with the same value but different structures are all shown. The smallest value is first.
 - `say` looks for a phrase with one value among the first 20 that it finds (or `-n`, if that's more)
-  for each choice of meanings. It first tries to do without the words that have several meanings.
+  in each search. It first tries to do without the words that have several meanings, and then uses
+  them. If a word would get two meanings in one phrase, it searches again under each.
 - A spelling may be defined twice, as "third" for 3 and for 1/3. Those are two words, and neither can
   then be disputed or named in a later formula.
 - In a formula, a hyphen between two names joins them if that spells a word or a slot, as in

@@ -18,6 +18,8 @@ pub data Word {
 
 pub fn Word.is_spelled(self, key: Str) -> Bool { @spellings.any(spelling => spelling.key == key) }
 
+pub fn Word.is_disputed(self) -> Bool { @senses.any(sense => not sense.usage.meanings.is_empty()) }
+
 pub spec fn Word.is_settled_by(self, chosen: Usage) -> Bool {
   any sense in @senses { chosen.settles(sense.usage) }
 }

@@ -19,6 +19,13 @@ pub fn Usage.agrees_with(self, other: Usage) -> Bool {
   @meanings.all(a => other.meanings.all(b => a.line != b.line or a.value == b.value))
 }
 
+// The defining line of a word that the two give different meanings.
+pub fn Usage.disagreement(self, other: Usage) -> Int? {
+  claim (result is none) == @agrees_with(other)
+
+  @meanings.first_where(a => other.meanings.any(b => a.line == b.line and a.value != b.value))?.line
+}
+
 // Whether this makes every choice that `needed` does.
 pub fn Usage.settles(self, needed: Usage) -> Bool {
   // Other claims are worded with this function, so it has its own.

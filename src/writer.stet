@@ -1,6 +1,6 @@
 // Builds phrases for a number, and has the reader confirm each one.
 import ./fraction { Fraction }
-import ./grammar { Grammar, Rule }
+import ./grammar { Form, Grammar, Rule }
 import ./reader
 import ./reading { Reading }
 import ./splits { Reach, Splits }
@@ -11,13 +11,42 @@ import ./usage { Usage }
 const shortlist = 20
 
 // `rank` adds up how far down their own lists the parts were, so 0 uses every first choice.
-type Draft { text: Text, rank: Int }
+type Draft { text: Text, usage: Usage = Usage(), rank: Int = 0 }
+
+// The meanings that a search may use.
+type Vocabulary =
+  | undisputed       // None of a word that has several.
+  | agreeing(Usage)  // These, and any meaning of the words that they leave open.
+
+fn Vocabulary.allows(self, needed: Usage) -> Bool {
+  match self {
+    :undisputed => needed.meanings.is_empty()
+    :agreeing(chosen) => chosen.agrees_with(needed)
+  }
+}
+
+// A search tried to give two meanings, within one phrase, to the word that's defined on this line.
+type Clash { line: Int }
+
+// Returns a vocabulary for each meaning of the word, so that it can't clash again.
+fn Vocabulary.divide(self, system: Grammar, clash: Clash) -> List<Vocabulary> {
+  :agreeing(chosen) = self else panic("undisputed words don't clash")
+  words = system.words()
+  word = words.first_where(each => each.line == clash.line) else panic("a meaning has a word")
+  word.senses.filter_map(sense => Vocabulary.agreeing(try chosen.merge(sense.usage)))
+}
 
 type Writer {
-  usage: Usage,  // A word with several meanings is used only if this settles it.
+  vocabulary: Vocabulary,
   limit: Int,
   reaches: List<Frozen<Reach>>,
-  known: Map<(Size, Fraction), List<Text>> = Map(),  // By class and value.
+  known: Map<(Size, Fraction), List<Draft>> = Map(),  // By class and value.
+}
+
+fn Draft.followed_by(self, part: Draft, rank: Int) -> Draft {
+  if @usage.disagreement(part.usage) is some(line) { fail Clash { line } }
+  usage = @usage.merge(part.usage) else panic("they agree")
+  Draft { text: @text + part.text, usage, rank: @rank + rank }
 }
 
 // A text that's built in several ways counts once.
@@ -30,17 +59,21 @@ fn best_of(take drafts: List<Draft>, limit: Int) -> List<Draft> {
 }
 
 // Fills the rule's slots with phrases for these values.
-fn Writer.fill(edit self, system: Grammar, rule: Rule, values: [Fraction]) -> List<Draft> {
-  var drafts: List<Draft> = [Draft { text: "", rank: 0 }], filled = 0
+fn Writer.fill(
+  edit self,
+  system: Grammar,
+  rule: Rule,
+  values: [Fraction],
+  units: Usage,
+) -> List<Draft> {
+  var drafts: List<Draft> = [Draft { text: "", usage: units }], filled = 0
   for piece in rule.pattern {
     match piece {
       :literal(spelling) => for edit draft in drafts { draft.text.add(spelling.text) }
       :slot(class) => {
         var longer = List<Draft>()
         for rank, part in @write_class(system, class, values[filled]) {
-          for draft in drafts {
-            longer.push(Draft { text: draft.text + part, rank: draft.rank + rank })
-          }
+          for draft in drafts { longer.push(draft.followed_by(part, rank)) }
         }
 
         drafts = best_of(longer, @limit)
@@ -52,38 +85,42 @@ fn Writer.fill(edit self, system: Grammar, rule: Rule, values: [Fraction]) -> Li
   drafts
 }
 
-fn Writer.write_rule(edit self, system: Grammar, rule: Rule, value: Fraction) -> List<Text> {
-  units = rule.unit_choices.first_where(choice => @usage.settles(choice.usage)) else return []
+fn Writer.write_rule(edit self, system: Grammar, rule: Rule, value: Fraction) -> List<Draft> {
   var drafts = List<Draft>(), texts = Set<Text>(), splits_used = 0
-  for values in Splits(rule, @reaches, units.values(), value) {
-    found = @fill(system, rule, values)
-    if not found.is_empty() { splits_used += 1 }
-    for draft in found { texts.add(draft.text) }
-    drafts.append(found)
-    if splits_used >= @limit and texts.size >= @limit { break }
-  }
-
-  best_of(drafts, @limit).map(draft => draft.text)
-}
-
-// Phrases from a class's earlier lines come first, which lets the instructor choose the usual one.
-fn Writer.write_class(edit self, system: Grammar, class: Size, value: Fraction) -> List<Text> {
-  if @known.get((class, value)) is some(earlier) { return earlier }
-  var texts = Set<Text>()
-  for form in system.classes[class].forms {
-    if texts.size >= @limit { break }
-    match form {
-      :word(word) => if word.senses.any(
-        sense => sense.amount == value and @usage.settles(sense.usage)
-      ) {
-        texts.add(word.spellings[0].text)
-      }
-      :figures(range) => if range.has(value) { texts.add(value.text()) }
-      :rule(rule) => texts.extend(@write_rule(system, rule, value))
+  for units in rule.unit_choices {
+    if not @vocabulary.allows(units.usage) { continue }
+    for values in Splits(rule, @reaches, units.values(), value) {
+      found = @fill(system, rule, values, units.usage)
+      if not found.is_empty() { splits_used += 1 }
+      for draft in found { texts.add(draft.text) }
+      drafts.append(found)
+      if splits_used >= @limit and texts.size >= @limit { return best_of(drafts, @limit) }
     }
   }
 
-  best = copy texts.keys().first_items(@limit)
+  best_of(drafts, @limit)
+}
+
+fn Writer.write_form(edit self, system: Grammar, form: Form, value: Fraction) -> List<Draft> {
+  match form {
+    :word(word) => word.senses
+      .filter(sense => sense.amount == value and @vocabulary.allows(sense.usage))
+      .map(sense => Draft { text: word.spellings[0].text, usage: sense.usage })
+    :figures(range) => if range.has(value) { [Draft { text: value.text() }] } else { [] }
+    :rule(rule) => @write_rule(system, rule, value)
+  }
+}
+
+// Phrases from a class's earlier lines come first, which lets the instructor choose the usual one.
+fn Writer.write_class(edit self, system: Grammar, class: Size, value: Fraction) -> List<Draft> {
+  if @known.get((class, value)) is some(earlier) { return earlier }
+  var best = List<Draft>(), texts = Set<Text>()
+  for form in system.classes[class].forms {
+    if best.size >= @limit { break }
+    best.append(@write_form(system, form, value).filter(draft => texts.add(draft.text)))
+  }
+
+  best.truncate(@limit)
   @known[(class, value)] = best
   best
 }
@@ -128,16 +165,22 @@ pub fn phrases(system: Grammar, number: Fraction, count: Count) -> List<Phrase> 
   reaches = splits.reach_of_classes(system)
   var clear = List<Phrase>(), ambiguous = List<Phrase>(), seen = Set<Text>()
 
-  // The empty usage comes first, to try doing without the words that have several meanings.
-  var usages = [Usage()] + grammar.usages(system.words())
-  usages.dedup()
-  for chosen in usages {
+  // A word's meaning is left open until it clashes, since there may be billions of combinations.
+  var pending = List<Vocabulary>()
+  if system.words().any(word => word.is_disputed()) { pending.push(:agreeing(Usage())) }
+  pending.push(:undisputed)
+  while pending.pop() is some(vocabulary) {
     invariant are_confirmed(clear, system, number) and are_confirmed(ambiguous, system, number)
 
-    var writer = Writer { usage: chosen, limit: max(count, shortlist), reaches }
-    for text in writer.write_class(system, system.start, number) {
-      if not seen.add(text) { continue }
-      phrase = confirm(system, text, number)
+    var writer = Writer { vocabulary, limit: max(count, shortlist), reaches }
+    drafts = writer.write_class(system, system.start, number) catch clash {
+      pending.append(vocabulary.divide(system, clash).reversed())
+      continue
+    }
+
+    for draft in drafts {
+      if not seen.add(draft.text) { continue }
+      phrase = confirm(system, draft.text, number)
       if phrase.misreadings().is_empty() { clear.push(phrase) } else { ambiguous.push(phrase) }
       if clear.size == count { return clear }
     }

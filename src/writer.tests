@@ -150,6 +150,12 @@ test "among forty disputed units, each phrase for a number is found" (number: u1
   expect Set.of(texts(weights(40), "{number}", count: 1000)) == expected
 }
 
+test "a word that's used twice in a phrase has the same meaning both times" {
+  system = grammar_file.parse("f", "[u]\nhundred = 100 or 120\n[number]\n<a:u> <b:u> = a + b")
+  expect texts(system, each("200", "240")) == ["hundred hundred"]
+  expect texts(system, "220") == []
+}
+
 test "figures are written only for the whole numbers in their range" {
   system = grammar_file.parse("f", "[number]\n2..4")
   expect ["1", "2", "2 1/2", "4", "5"].flat_map(number => texts(system, number)) == ["2", "4"]
