@@ -34,16 +34,21 @@ expect splits_of("<d> squared = d * d", "9") == ["3"]
 expect splits_of("<a:unit> <b:unit> = a + b", "500000000000000000000000") == []
 expect splits_of("<d>=d*vast", "2000000000000000000000000") == ["2 1000000000000000000000000"]
 
-expect splits_of("<a:any> less than <b:any> = b - a if a < b", "0") == []
+// Stops at the first split, since there may be a trillion.
+fn reaches(line: Str, target: Int) -> Bool {
+  system = grammar_file.parse("f", "{classes_above}\n{line}")
+  [:rule(rule)] = system.classes[system.start].forms else panic("the line is a rule")
+  Splits(rule, reach_of_classes(system), rule.unit_choices[0].values(), whole(target)).first()
+    is not none
+}
+
+expect not reaches("<a:any> less than <b:any> = b - a if a < b", 0)
 
 test "a condition on a rule's own result is decided without trying each split" {
   (symbol, expected) =
     each(("<", ""), ("<=", "0"), ("=", "0"), ("!=", "1"), (">=", "01"), (">", "1"))
   mirrored = if symbol.has('<') { symbol.replace("<", ">") } else { symbol.replace(">", "<") }
   condition = each("b {symbol} a", "a {mirrored} b", "b - a {symbol} 0", "0 {mirrored} b - a")
-  system = grammar_file.parse("f", "{classes_above}\n<a:any> from <b:any> = b - a if {condition}")
-  [:rule(rule)] = system.classes[system.start].forms else panic("the line is a rule")
-  reached =
-    [0, 1].filter(n => Splits(rule, reach_of_classes(system), [], whole(n)).first() is not none)
+  reached = [0, 1].filter(n => reaches("<a:any> from <b:any> = b - a if {condition}", n))
   expect reached.map(n => "{n}").join("") == expected
 }
