@@ -47,7 +47,9 @@ fn load_system(file: cli.File, lets: [Line], text_lets: [Line] = []) -> Grammar 
 
 fn readings_of(counting: Grammar, words: Words) -> List<Frozen<Reading>> {
   claim if succeeds {
-    any reader.analyze returned found { result == found.readings }
+    any reader.analyze(read_in, typed) returned found {
+      read_in == counting and typed == words.join(" ") and result == found.readings
+    }
   }
 
   phrase = words.join(" ")
@@ -72,7 +74,9 @@ fn list(readings: [Frozen<Reading>]) {
 fn say(counting: Grammar, words: Words, count: writer.Count) {
   claim if succeeds {
     any drawing.phrases(found) returned lines {
-      writer.phrases returned found and print(lines) called
+      fraction.parse(words.join(" ")) is some(asked)
+        and writer.phrases(counting, asked, count) returned found
+        and print(lines) called
     }
   }
 
@@ -146,6 +150,19 @@ fn run(options: Options) -> u8 {
   claim before convert(readings, _, _) { readings_of returned readings }
   claim before drawing.trees(readings) { readings_of returned readings }
   claim after drawing.trees(_) returned lines { print(lines) called }
+
+  // No command succeeds without giving its answer.
+  claim if succeeds {
+    match options.command {
+      :read(_, _) => list called
+      :draw(_, _) => drawing.trees called
+      :say(_, _, _) => say returned _
+      :convert(_, _, _, _) => convert returned _
+      :test(_, _) => any test_text returned fits {
+        result == if fits { 0 } else { 1 }
+      }
+    }
+  }
 
   lets = options.lets.map(text => Line { place: "--let", number: 0, text })
   match options.command {
