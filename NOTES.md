@@ -11,6 +11,8 @@
 - Should a line such as "subtotal: 20" be checked, and against which entries? For now it's refused,
   as is any label that has "total" in it among other letters. Each total needs a list of its own.
   A total under another name, such as "summa", can't be recognized, and is added up as an entry.
+- Do two lines that differ only in a gap, such as `<tens>-<digit>` and `<tens> <digit>`, give two
+  readings? Taken as yes, so the same working is shown twice.
 
 ## Rules that must always hold
 
