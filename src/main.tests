@@ -398,3 +398,15 @@ test "convert takes each meaning once, however many ways a rule is typed" with s
       """)
   })
 }
+
+test "two disputed words that are spelled alike may still differ in meaning" with scenarios {
+  with_samples(() => {
+    write_file("s", "[w]\nheap = 2 or 3\nHeap = 2 or 4\n[number]\n<w>\n<a:w> <b:w> = 10 * a + b")
+
+    // Both of these need Heap = 2, which is shown as one reading with heap = 2.
+    expect run_command("say s 32").stdout
+      .contains("  reads as 32 = 10 × 3 + 2, where heap = 3, Heap = 2\n")
+    write_file("text", "[A]\nheap\ntotal: 2\n[B]\nheap\ntotal: 3")
+    expect run_command("test s text").stdout.ends_with("\n\nAccepted: heap = 3, Heap = 2\n")
+  })
+}

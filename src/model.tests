@@ -2,10 +2,12 @@
 // has its own arithmetic, and shares only the system's text with the program.
 import ./accounts
 import ./dispute
+import ./drawing
 import ./fraction { Fraction }
 import ./grammar { Grammar }
 import ./grammar_file
 import ./reader
+import ./verdict
 import ./writer
 
 table Word | line: Str {
@@ -14,6 +16,8 @@ table Word | line: Str {
   heap     | "heap = 2 or 3"
   pair     | "pair | brace | two one = 2"
   twin     | "one = 1/2\none = 5"
+  retyped  | "Two-One = 2\ntwo, one = 2\nONE = 1"
+  accented | "én = 1\ne\u{301}n = 1"
   load     | "load | loads = 2 heap"
   stack    | "stack = 4 or 2 heap"
   figures  | "1..2"
@@ -34,28 +38,46 @@ table Shape   | line: Str {
   bundle      | "<x:X> heap <y:Y> = x * heap + y if y < heap"
 }
 
+// How a pattern is typed. `gap` takes the place of each space, with a + for no gap at all.
+table Style | gap: Str {
+  spaces    | " "
+  hyphens   | "-"
+  commas    | ", "
+  joined    | "+"
+  capitals  | " "
+}
+
+fn Style.cased(self, text: Str) -> Text {
+  if self is :capitals { text.upper_ascii() } else { text }
+}
+
 // A rule, whose slots take either a word or the class just above.
-type Line { shape: Shape, x_is_word: Bool = false, y_is_word: Bool = false }
+type Line { shape: Shape, x_is_word: Bool = false, y_is_word: Bool = false, style: Style = :spaces }
 type Lines = List<Line> where 1 <= it.size <= 2
 type Words = List<Word> where 1 <= it.size <= 3
 type System { words: Words = [:one, :two, :heap], middle: Lines, top: Lines }
 
-fn class_text(name: Str, above: Str, lines: Lines) -> Text {
+fn class_text(name: Str, above: Str, lines: [Line]) -> Text {
   var text = "[{name}]\n"
   for line in lines {
     x = if line.x_is_word { "word" } else { above }
     y = if line.y_is_word { "word" } else { above }
-    text.add("{line.shape.line.replace("X", x).replace("Y", y)}\n")
+    (spaced, formula) = line.shape.line.cut_text(" = ")
+    pattern = line.style.cased(spaced.replace("X", x).replace("Y", y))
+    text.add(pattern.replace(" ", line.style.gap).replace("+", ""))
+    text.add(if formula is some(right) { " = {right}\n" } else { "\n" })
   }
 
   text
 }
 
-fn System.load(self) -> Grammar {
+// The extra lines go at the end of their classes.
+fn System.load(self, extra_middle: [Line] = [], extra_top: [Line] = []) -> Grammar {
   // Formulas name the heap even if it isn't a phrase.
   var text: Text = if @words.has(:heap) { "[word]\n" } else { "[unit]\n{Word.heap.line}\n[word]\n" }
   for word in Word.all.filter(each => @words.has(each)) { text.add("{word.line}\n") }
-  text.add(class_text("middle", "word", @middle) + class_text("number", "middle", @top))
+  text.add(class_text("middle", "word", @middle + extra_middle))
+  text.add(class_text("number", "middle", @top + extra_top))
   grammar_file.parse("generated", text)
 }
 
@@ -89,9 +111,15 @@ type Utterance {
 
 fn Utterance.text(self) -> Text { @marked.replace("+", "") }
 
+// The text in lower case, with one kind of gap and one way to type an accent.
+fn plain(text: Str) -> Text {
+  text.lower_ascii().replace("-", " ").replace(", ", " ").replace("e\u{301}", "é")
+}
+
 // Each joint may be typed with a gap or without one.
 fn Utterance.typings(self) -> List<Text> {
-  parts = @marked.split('+').list()
+  marked = plain(@marked)
+  parts = marked.split('+').list()
   var typed: List<Text> = [parts[0]]
   for part in parts[1..] {
     typed = typed.flat_map(start => ["{start}{part}", "{start} {part}"])
@@ -104,7 +132,7 @@ fn spelled(spellings: [Str], value: F64, dependence: Dependence = :nothing) -> L
   spellings.map(text => Utterance {
     marked: text,
     value,
-    structure: "{text}={value}",
+    structure: "{plain(text)}={value}",
     dependence,
     has_first_spellings: text == spellings[0],
   })
@@ -117,6 +145,8 @@ fn Word.utterances(self, dialect: Dialect) -> List<Utterance> {
     :heap => spelled(["heap"], dialect.heap, :heap)
     :pair => spelled(["pair", "brace", "two one"], 2.0)
     :twin => spelled(["one"], 0.5) + spelled(["one"], 5.0)
+    :retyped => spelled(["Two-One"], 2.0) + spelled(["two, one"], 2.0) + spelled(["ONE"], 1.0)
+    :accented => spelled(["én"], 1.0) + spelled(["e\u{301}n"], 1.0)
     :load => spelled(["load", "loads"], 2.0 * dialect.heap, :heap)
     :stack => spelled(["stack"], dialect.stack, :stack)
     :figures => spelled(["1"], 1.0) + spelled(["2"], 2.0)
@@ -125,19 +155,29 @@ fn Word.utterances(self, dialect: Dialect) -> List<Utterance> {
 }
 
 // A shape with one slot gets the same utterance as x and y.
-fn combined(shape: Shape, x: Utterance, y: Utterance, heap: F64) -> Utterance? {
+fn combined(line: Line, x: Utterance, y: Utterance, heap: F64) -> Utterance? {
+  Line { shape, style, .. } = line
   (marked, value, is_allowed) = match shape {
     :include => return x
     :small => ("{x.marked}", x.value, x.value < heap)
-    :add => ("{x.marked} {y.marked}", x.value + y.value, true)
-    :add_smaller => ("{x.marked} and {y.marked}", x.value + y.value, y.value < x.value)
-    :add_joined => ("{x.marked}+og+{y.marked}", x.value + y.value, true)
+    :add => ([x.marked, y.marked].join(style.gap), x.value + y.value, true)
+    :add_smaller => (
+      [x.marked, style.cased("and"), y.marked].join(style.gap),
+      x.value + y.value,
+      y.value < x.value,
+    )
+    :add_joined => ("{x.marked}+{style.cased("og")}+{y.marked}", x.value + y.value, true)
     :run_on => ("{x.marked}+{y.marked}", 10.0 * x.value + y.value, true)
-    :multiply => ("{x.marked} {y.marked}", x.value * y.value, true)
-    :subtract => ("{x.marked} from {y.marked}", y.value - x.value, true)
-    :half_of => ("half {x.marked}", x.value / 2.0, true)
-    :half_to => ("half {x.marked}", x.value - 0.5, true)
-    :bundle => ("{x.marked} heap {y.marked}", x.value * heap + y.value, y.value < heap)
+    :multiply => ([x.marked, y.marked].join(style.gap), x.value * y.value, true)
+    :subtract =>
+      ([x.marked, style.cased("from"), y.marked].join(style.gap), y.value - x.value, true)
+    :half_of => ([style.cased("half"), x.marked].join(style.gap), x.value / 2.0, true)
+    :half_to => ([style.cased("half"), x.marked].join(style.gap), x.value - 0.5, true)
+    :bundle => (
+      [x.marked, style.cased("heap"), y.marked].join(style.gap),
+      x.value * heap + y.value,
+      y.value < heap,
+    )
   }
 
   if not is_allowed or value < 0.0 { return none }
@@ -166,7 +206,7 @@ fn System.utterances(self, dialect: Dialect) -> List<Utterance> {
       ys = if line.y_is_word { words } else { above }
       for at, x in xs {
         seconds = if line.shape.line.contains("<y:") { ys[..] } else { xs[at..at + 1] }
-        made.append(seconds.filter_map(y => combined(line.shape, x, y, dialect.heap)))
+        made.append(seconds.filter_map(y => combined(line, x, y, dialect.heap)))
       }
     }
 
@@ -178,13 +218,16 @@ fn System.utterances(self, dialect: Dialect) -> List<Utterance> {
 
 type ModelReading { utterance: Utterance, assumptions: Text }
 
-// Every phrase of the system, once for each of its readings.
+// Every spelling of every phrase of the system, once for each of its readings.
 fn System.readings(self) -> List<ModelReading> {
-  var distinct = Map<(Text, Text), ModelReading>()
+  var distinct = Map<(Text, Text, Text), ModelReading>()
   for dialect in dialects {
     for utterance in @utterances(dialect) {
       assumptions = dialect.assumptions(utterance.dependence)
-      distinct[(utterance.identity(), assumptions)] = ModelReading { utterance, assumptions }
+      distinct[(utterance.marked, utterance.identity(), assumptions)] = ModelReading {
+        utterance,
+        assumptions,
+      }
     }
   }
 
@@ -204,7 +247,7 @@ fn spread<T: Copy>(items: [T], limit: Size?) -> List<T> {
 fn check_reader(generated: System, limit: Size? = none) {
   system = generated.load()
   model = generated.readings()
-  by_letters = model.group_by(each => each.utterance.text().replace(" ", ""))
+  by_letters = model.group_by(each => plain(each.utterance.text()).replace(" ", ""))
   var texts = Set.of(
     ["one", "one two", "two from one", "half heap", "one heap two", "one and two"].map(
       text => "{text}"
@@ -216,9 +259,12 @@ fn check_reader(generated: System, limit: Size? = none) {
   }
 
   for text in texts {
-    alike = by_letters.get(text.replace(" ", "")) else []
+    typed = plain(text)
+    alike = by_letters.get(typed.replace(" ", "")) else []
+    var seen = Set<(Text, Text)>()
     expected = alike
-      .filter(each => each.utterance.typings().has(text))
+      .filter(each => each.utterance.typings().has(typed))
+      .filter(each => seen.add((each.utterance.identity(), each.assumptions)))
       .sorted_by(each => each.utterance.value)
     found = reader.analyze(system, text).readings
     expect found.map(each => each.amount) == expected.map(each => exact(each.utterance.value))
@@ -272,6 +318,14 @@ test "every kind of word works in every kind of rule" {
   check_writer(generated)
 }
 
+test "a rule that's typed in two ways has the readings of one, and the phrases of both" {
+  shape = each(Shape.all)
+  lines: Lines = [Line { shape, style: each(Style.all) }, Line { shape, style: each(Style.all) }]
+  generated = System { middle: lines, top: [Line { shape: :include }, Line { shape: :half_of }] }
+  check_reader(generated)
+  check_writer(generated)
+}
+
 test "figures that run together are cut in every way" {
   lines: Lines = [Line { shape: :include }, Line { shape: :run_on }]
   generated = System { words: [:figures, :teens], middle: lines, top: lines }
@@ -285,6 +339,8 @@ type Plan { entries: Picks, total: u16 }
 type Plans = List<Plan> where 1 <= it.size <= 4
 type ModelList { entries: List<Text>, total: Text }
 
+fn ModelList.text(self) -> Text { "[list]\n{@entries.join("\n")}\ntotal: {@total}" }
+
 // Adds a plain number that balances the picked readings, or hardly any candidate would fit.
 fn Plan.list(self, model: [ModelReading]) -> ModelList {
   picked = @entries.map(pick => model[Int(pick) % model.size].utterance)
@@ -297,7 +353,8 @@ fn Plan.list(self, model: [ModelReading]) -> ModelList {
 }
 
 fn model_values(phrase: Str, spoken: [Utterance]) -> List<F64> {
-  values = spoken.filter(each => each.typings().has(phrase)).map(each => each.value)
+  typed = plain(phrase)
+  values = spoken.filter(each => each.typings().has(typed)).map(each => each.value)
   if values.is_empty() and phrase.to_float() is some(number) { [number] } else { values }
 }
 
@@ -315,7 +372,7 @@ fn check_dispute(generated: System, plans: Plans) {
   model = generated.readings()
   if model.is_empty() { return }
   lists = plans.map(plan => plan.list(model))
-  text = lists.map(list => "[list]\n{list.entries.join("\n")}\ntotal: {list.total}").join("\n")
+  text = lists.map(list => list.text()).join("\n")
   system = generated.load()
   trials = dispute.trials(system, accounts.parse("text", text).read(system))
   var matched = Set<Text>()
@@ -346,4 +403,31 @@ test "each kind of rule and of disputed word is judged as in the model" {
       Plan { entries: [u16(pick), u16(3 * pick)], total: u16(7 * pick + 1) },
     ])
   }
+}
+
+// What test prints for the list, and what read and draw print for each of its phrases.
+fn printed(system: Grammar, list: ModelList) -> List<Text> {
+  lists = accounts.parse("text", list.text()).read(system)
+  var lines = verdict.report(lists, dispute.trials(system, lists))
+  for phrase in list.entries + [list.total] {
+    readings = reader.analyze(system, phrase).readings
+    lines.append(readings.map(each => drawing.summary(each)) + drawing.trees(readings))
+  }
+
+  lines
+}
+
+fn hyphenated(lines: Lines) -> List<Line> {
+  lines.filter(line => line.style != :joined).map(line => Line { ..line, style: :hyphens })
+}
+
+test "hyphenated copies of rules change nothing that's printed" (generated: System, plan: Plan) {
+  model = generated.readings()
+  if model.is_empty() { return }
+  list = plan.list(model)
+
+  // The copies are reversed, so that a reading would move if it took its copy's place.
+  copied =
+    generated.load(hyphenated(generated.middle).reversed(), hyphenated(generated.top).reversed())
+  expect printed(copied, list) == printed(generated.load(), list)
 }

@@ -1,3 +1,4 @@
+import ./drawing
 import ./grammar_file
 import ./samples
 
@@ -93,4 +94,38 @@ test "a rule applies only if all of its conditions hold" {
 test "meanings are listed in the system's order, whatever their order in the phrase" {
   system = grammar_file.parse("f", "[w]\na = 1 or 2\nb = 10 or 20\n[number]\n<x:w> <y:w> = x + y")
   expect analyze(system, each("a b", "b a")).readings[0].usage.text() == "a = 1, b = 10"
+}
+
+fn summaries(system: Str, phrase: Str) -> List<Text> {
+  analyze(grammar_file.parse("f", system), phrase).readings.map(found => drawing.summary(found))
+}
+
+test "a disputed word that's typed in two ways has each meaning once" {
+  again = each("lång hundred", "Lång-Hundred", "la\u{30a}ng, hundred")
+  values = each("100 or 120", "120 or 100")
+  words = "[w]\nlång hundred = 100 or 120\n{again} = {values}\n"
+  expect summaries(words + "[number]\nhalf <w> = w / 2", "half lång hundred")
+    == ["50 = 100 × 1/2, where lång hundred = 100", "60 = 120 × 1/2, where lång hundred = 120"]
+}
+
+test "units that differ only in a gap give one reading" {
+  units = "[u]\nfourscore = 80\nfour score = 80\n"
+  expect summaries(units + "[number]\nheap = 2 fourscore\nheap = 2 four score", "heap") == ["160"]
+}
+
+test "readings of one value stay apart if a word, a grouping, a formula or a meaning differs" {
+  words = "[u]\nscore = 20\ntwenty = 20\nscóre = 20\nheap = 3 or 1\n[d]\ntwo = 2\n"
+  lines = each(
+    "<d> fold = d * score\n<d>-fold = d * twenty",
+    "<d> fold = d * score\n<d>-fold = d * scóre",
+    "<d> fold = d * 20\ntwo-fold = 2 * 20",
+    "<d> fold = d * 20\ntwo-fold = two * 20",
+    "<d> fold = d * 20\n<d>-fold = 20 * d",
+    "two fold = 40\nTwo-fold = 2 * 20",
+    "two fold = 40\nTwo-fold = 40 or 48",
+    "<d> fold = d * 20\n<d>-fold = d * 20 if d < heap",
+    "load | two fold = 40 or 48\nlast | two-fold = 40 or 48",
+  )
+  found = summaries("{words}[number]\n{lines}", "two fold")
+  expect found.count(line => line.starts_with("40")) == 2
 }
