@@ -81,11 +81,11 @@ fn possible_phrases(system: Grammar, line: Line) -> List<Text> {
 
 // Whether the entry has all that the reader makes of the phrase, and nothing else.
 spec fn Entry.is_reading_of(self, phrase: Str, system: Grammar) -> Bool {
-  readings = reader.analyze(system, phrase).readings
+  derivations = reader.analyze(system, phrase).derivations
   @phrase == phrase
     and @plain_number == fraction.parse(phrase)
-    and @possibilities.size == readings.size
-    and every at, each in readings {
+    and @possibilities.size == derivations.size
+    and every at, each in derivations {
       @possibilities[at].amount == each.amount and @possibilities[at].usage == each.usage
     }
 }
@@ -94,8 +94,8 @@ fn read_phrase(system: Grammar, line: Line, phrase: Str) -> Entry? {
   claim (result is not none) == is_readable(phrase, system)
   claim if result is some(entry) { entry.is_reading_of(phrase, system) }
 
-  readings = reader.analyze(system, phrase).readings
-  possibilities = readings.map(each => Possibility { amount: each.amount, usage: each.usage })
+  derivations = reader.analyze(system, phrase).derivations
+  possibilities = derivations.map(each => Possibility { amount: each.amount, usage: each.usage })
   plain_number = fraction.parse(phrase)
   if possibilities.is_empty() and plain_number is none { return none }
   Entry { line: line.number, phrase, possibilities, plain_number }

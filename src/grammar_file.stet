@@ -95,13 +95,7 @@ fn make_sense(
   }
 
   assumed = units.usage.merge(own) else panic("a word's units come from earlier lines")
-  Frozen.of(Reading {
-    text: name,
-    amount: value,
-    formula: Frozen.of(formula),
-    units: units.readings,
-    usage: assumed,
-  })
+  Frozen.of(Reading(name, value, Frozen.of(formula), units: units.readings, usage: assumed))
 }
 
 // "100 or 5 score" is one sense. A value that repeats under other meanings is another.

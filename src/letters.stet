@@ -26,3 +26,8 @@ pub fn key(text: Str) -> Text {
 expect key("Four-Score,  and TEN") == "four score and ten"
 expect key("ÉN") == key("e\u{301}n") and key("én") != key("en")
 expect key(" og-") == " og "
+
+// The key without its gaps, so that joined parts match separate ones too.
+pub fn bare(text: Str) -> Text { key(text).replace(" ", "") }
+
+expect bare("Four-Score,  and TEN") == "fourscoreandten"

@@ -113,7 +113,7 @@ fn Utterance.text(self) -> Text { @marked.replace("+", "") }
 
 // The text in lower case, with one kind of gap and one way to type an accent.
 fn plain(text: Str) -> Text {
-  text.lower_ascii().replace("-", " ").replace(", ", " ").replace("e\u{301}", "é")
+  text.lower_ascii().replace(", ", ",").replace(",", " ").replace("-", " ").replace("e\u{301}", "é")
 }
 
 // Each joint may be typed with a gap or without one.

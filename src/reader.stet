@@ -5,7 +5,8 @@ import ./formula { Formula }
 import ./fraction
 import ./grammar { Figures, Grammar, Piece, Rule, Word }
 import ./letters
-import ./reading { Reading, Selection }
+import ./reading { Identity, Reading, Selection }
+import ./usage { Usage }
 
 // A reading of the stretch of the phrase that stops at `end`.
 type Match { end: Size, reading: Frozen<Reading> }
@@ -37,10 +38,7 @@ fn Reader.match_word(edit self, word: Word, at: Size) -> List<Match> {
   for spelling in word.spellings {
     end = @match_key(spelling.key, at) else continue
     for sense in word.senses {
-      matches.push(Match {
-        end,
-        reading: Frozen.of(Reading { ..sense.value, text: spelling.text }),
-      })
+      matches.push(Match { end, reading: Frozen.of(sense.with_text(spelling.text)) })
     }
   }
 
@@ -56,7 +54,7 @@ fn Reader.match_figures(edit self, range: Figures, at: Size) -> List<Match> {
     if range.high.is_below(amount) { break }
     if not range.has(amount) { continue }
     @furthest = max(@furthest, end)
-    figure = Reading { text: digits, amount, formula: Frozen.of(Formula.number(amount)) }
+    figure = Reading(digits, amount, Frozen.of(Formula.number(amount)))
     matches.push(Match { end, reading: Frozen.of(figure) })
   }
 
@@ -92,8 +90,8 @@ fn combine(rule: Rule, matched: Progress, units: Selection) -> Reading? {
   usage = try matched.parts.usage.merge(units.usage)
   amount = try rule.apply(matched.parts.values() + units.values())
   parts = matched.parts.readings
-  if rule.is_inclusion() { return Reading { ..parts[0].value, usage } }
-  Reading { text: matched.text, amount, formula: rule.formula, parts, units: units.readings, usage }
+  if rule.is_inclusion() { return parts[0].with_usage(usage) }
+  Reading(matched.text, amount, rule.formula, parts, units.readings, usage)
 }
 
 fn Reader.match_rule(edit self, system: Grammar, rule: Rule, at: Size) -> List<Match> {
@@ -118,32 +116,65 @@ fn Reader.match_rule(edit self, system: Grammar, rule: Rule, at: Size) -> List<M
 fn Reader.match_class(edit self, system: Grammar, class: Size, at: Size) -> List<Match> {
   if @known.get((class, at)) is some(earlier) { return earlier }
 
-  // Two inclusions can lead to the same structure, which is only one reading.
-  var matches = Set<Match>()
+  var matches = List<Match>()
   for form in system.classes[class].forms {
-    matches.extend(match form {
+    matches.append(match form {
       :word(word) => @match_word(word, at)
       :figures(range) => @match_figures(range, at)
       :rule(rule) => @match_rule(system, rule, at)
     })
   }
 
-  @known[(class, at)] = matches.keys()
-  matches.keys()
+  // Two inclusions, or two ways to type a line, can lead to the same reading. It's kept once for
+  // each usage, since the rest of the phrase may agree with only one of them.
+  var seen = Set<(Size, Frozen<Identity>, Usage)>()
+  matches.retain(found => seen.add((found.end, found.reading.identity, copy found.reading.usage)))
+  @known[(class, at)] = matches
+  matches
+}
+
+spec fn has_each_once(kept: [Frozen<Reading>], all: [Frozen<Reading>]) -> Bool {
+  (every each in kept { all.has(each) })
+    and (every each in all { kept.any(other => other.identity == each.identity) })
+    and every at, each in kept {
+      every earlier in kept[..at] { earlier.identity != each.identity }
+    }
+}
+
+fn first_of_each(all: [Frozen<Reading>]) -> List<Frozen<Reading>> {
+  claim has_each_once(result, all)
+
+  var kept = List<Frozen<Reading>>(), seen = Set<Frozen<Identity>>()
+  for at, each in all {
+    invariant has_each_once(kept, all[..at])
+    invariant seen.keys() == kept.map(other => other.identity)
+
+    if seen.add(each.identity) { kept.push(each) }
+  }
+
+  kept
 }
 
 pub data Analysis {
-  readings: List<Frozen<Reading>>,  // The smallest comes first.
+  readings: List<Frozen<Reading>>,  // Each comes once, and the smallest comes first.
+  // The same readings, with a repeat wherever another disputed word of the same name can give one.
+  derivations: List<Frozen<Reading>>,
   unread: Text,  // The end of the phrase that no attempt got into, which often begins with a typo.
 }
 
 pub fn analyze(system: Grammar, phrase: Str) -> Analysis {
+  claim has_each_once(result.readings, result.derivations)
+
   var reader = Reader { phrase: letters.key(unicode.trim(phrase)) }
   matches = reader.match_class(system, system.start, 0)
-  var readings =
+  var derivations =
     matches.filter(found => found.end == reader.phrase.size).map(found => found.reading)
-  readings.sort_with((a, b) => a.amount.is_below(b.amount))
-  Analysis { readings, unread: unicode.nfc(reader.unread_words()) }
+  derivations.sort_with((a, b) => a.amount.is_below(b.amount))
+  Analysis {
+    readings: first_of_each(derivations),
+    derivations,
+    unread: unicode.nfc(reader.unread_words()),
+  }
 }
 
 // Explains why a phrase has no readings.

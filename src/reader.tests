@@ -35,7 +35,8 @@ test "a phrase with no reading shows where reading stopped" {
     ("-four", " four"),
     ("", ""),
   )
-  expect analyze(samples.system("scores"), phrase) == Analysis { readings: [], unread }
+  expect analyze(samples.system("scores"), phrase)
+    == Analysis { readings: [], derivations: [], unread }
 }
 
 const toy = """

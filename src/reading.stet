@@ -1,15 +1,59 @@
 // One way to understand a phrase: its structure, its value and the meanings that it assumes.
 import ./formula { Formula }
 import ./fraction { Fraction }
+import ./letters
 import ./usage { Usage }
 
-pub data Reading {
-  text: Text,
-  amount: Fraction,
-  formula: Frozen<Formula>,           // Its variables are the parts, and then the units.
-  parts: List<Frozen<Reading>> = [],  // The smaller phrases that this one is made of.
-  units: List<Frozen<Reading>> = [],  // The words that its formula names.
-  usage: Usage = Usage(),
+pub type Reading {
+  pub readonly text: Text,
+  pub readonly amount: Fraction,
+  pub readonly formula: Frozen<Formula>,      // Its variables are the parts, and then the units.
+  pub readonly parts: List<Frozen<Reading>>,  // The smaller phrases that this one is made of.
+  pub readonly units: List<Frozen<Reading>>,  // The words that its formula names.
+  pub readonly usage: Usage,
+  pub readonly identity: Frozen<Identity>,
+}
+
+// What tells one reading from another: its words, grouping, formulas and meanings. It leaves out
+// which of the system's lines gave those, and how the lines were typed.
+pub data Identity {
+  letters: Text,
+  formula: Frozen<Formula>,
+  parts: List<Frozen<Identity>>,
+  units: List<Frozen<Identity>>,
+  meanings: List<(Text, Text)>,  // Each word and its value, sorted and without repeats.
+}
+
+pub fn Reading.new(
+  text: Str,
+  take amount: Fraction,
+  formula: Frozen<Formula>,
+  parts: [Frozen<Reading>] = [],
+  units: [Frozen<Reading>] = [],
+  take usage: Usage = Usage(),
+) -> Reading {
+  var meanings = usage.meanings.map(each => (letters.bare(each.word), each.value.text()))
+  meanings.sort()
+  meanings.dedup()
+  identity = Frozen.of(Identity {
+    letters: letters.bare(text),
+    formula,
+    parts: parts.map(part => part.identity),
+    units: units.map(unit => unit.identity),
+    meanings,
+  })
+
+  Reading { text, amount, formula, parts, units, usage, identity }
+}
+
+pub fn Reading.with_text(self, text: Str) -> Reading {
+  if text == @text { return self }
+  Reading(text, @amount, @formula, @parts, @units, @usage)
+}
+
+pub fn Reading.with_usage(self, take usage: Usage) -> Reading {
+  if usage == @usage { return self }
+  Reading(@text, @amount, @formula, @parts, @units, usage)
 }
 
 // Whether its value is worked out from its parts and units, and it assumes every meaning that they

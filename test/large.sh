@@ -30,3 +30,7 @@ grep -q '^999999999999999 1/2 = ' out
 "$PROGRAM" read system one one one one one one one one one one > out
 [ "$(wc -l < out)" -eq 4862 ]
 [ "$(LC_ALL=C sort -u out | wc -l)" -eq 4862 ]
+
+# Three ways to type each rule would make that 96 million, if repeats weren't dropped at each level.
+sed '/> </{p;s/> </>-</p;s/>-</>, </;}' system > retyped
+"$PROGRAM" read retyped one one one one one one one one one one | cmp - out
