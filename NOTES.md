@@ -11,18 +11,22 @@
 - Should a line such as "subtotal: 20" be checked, and against which entries? For now it's refused,
   as is any label that has "total" in it among other letters. Each total needs a list of its own.
   A total under another name, such as "summa", can't be recognized, and is added up as an entry.
-- Do two lines that differ only in a gap, such as `<tens>-<digit>` and `<tens> <digit>`, give two
-  readings? Taken as yes, so the same working is shown twice.
+- Is a disputed word that's typed twice, as in `long-hundred = 100 or 120` beside
+  `long hundred = 100 or 120`, one word? A reading that either line gives is shown once. But they're
+  taken as two words, like any spelling that's defined twice. So they can have different meanings in
+  one phrase or text, and `test` tries all four combinations.
 
 ## Rules that must always hold
 
 1. Every generated phrase reads back to the number it came from.
-2. A phrase with several valid readings shows them all.
+2. A phrase with several valid readings shows them all, and each of them once.
 3. A disputed value is accepted only if every supplied total comes out exactly.
 4. A value that makes every total come out is never rejected.
 5. Nothing is ever rounded, however large the number or small the fraction.
 6. A word means one thing at a time, and the units that are built on it follow that meaning.
 7. I'm told that a system has no phrase for a number only if it has none.
+8. Adding a copy of a rule below it, with hyphens for the spaces in its pattern, changes nothing that
+   `read`, `draw` or `test` prints.
 
 ## Other rules that a user would notice
 
@@ -33,7 +37,12 @@
 - Any of Unicode's line breaks ends a line of a file.
 - Joined parts may be typed apart, but separate words may not be joined.
 - No word or part of a phrase is below zero: "five less than two" has no reading.
-- Readings with the same value but different structures are all shown. The smallest value is first.
+- Readings are one if they differ only in how the system's lines are typed: in their gaps (a space, a
+  hyphen, a comma or none), in case, or in how an accent was typed. That holds at any depth, and in
+  every command. The one that's shown has the spelling and the place of the first of them.
+- Readings that differ in a word, a grouping, a formula or a meaning that any of their parts assumes
+  are all shown, even if they have the same value. The smallest value is first.
+- `say -n` gives each line's spelling as a phrase of its own.
 - `say` looks for a phrase with one value among the first 20 that it finds (or `-n`, if that's more)
   in each search. It first tries to do without the words that have several meanings, and then uses
   them. If a word would get two meanings in one phrase, it searches again under each.
