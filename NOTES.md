@@ -2,15 +2,6 @@
 
 ## Open questions
 
-- Does a generated phrase "read back" if it has other readings too? Taken as yes, since some numbers
-  have no other phrase. A phrase with one value is preferred, and any other value is printed with it.
-- May a word change its meaning within a phrase or a text? Taken as no: a hundred is five score
-  throughout, or six score throughout.
-- Does a total come out if its entries are ambiguous? Taken as yes, if one reading of each makes it
-  exact. The report says which readings it took.
-- Should a line such as "subtotal: 20" be checked, and against which entries? For now it's refused,
-  as is any label that has "total" in it among other letters. Each total needs a list of its own.
-  A total under another name, such as "summa", can't be recognized, and is added up as an entry.
 - Is a disputed word that's typed twice, as in `long-hundred = 100 or 120` beside
   `long hundred = 100 or 120`, one word? A reading that either line gives is shown once. But they're
   taken as two words, like any spelling that's defined twice. So they can have different meanings in
@@ -23,7 +14,8 @@
 3. A disputed value is accepted only if every supplied total comes out exactly.
 4. A value that makes every total come out is never rejected.
 5. Nothing is ever rounded, however large the number or small the fraction.
-6. A word means one thing at a time, and the units that are built on it follow that meaning.
+6. A word means one thing throughout a phrase or a text, and the units that are built on it follow
+   that meaning.
 7. I'm told that a system has no phrase for a number only if it has none.
 8. Adding a copy of a rule below it, with hyphens for the spaces in its pattern, changes nothing that
    `read`, `draw` or `test` prints.
@@ -43,6 +35,8 @@
 - Readings that differ in a word, a grouping, a formula or a meaning that any of their parts assumes
   are all shown, even if they have the same value. The smallest value is first.
 - `say -n` gives each line's spelling as a phrase of its own.
+- A generated phrase reads back even if it has other readings too. A phrase with one value is
+  preferred, and any other value is printed with it.
 - `say` looks for a phrase with one value among the first 20 that it finds (or `-n`, if that's more)
   in each search. It first tries to do without the words that have several meanings, and then uses
   them. If a word would get two meanings in one phrase, it searches again under each.
@@ -56,10 +50,14 @@
   the system defines above that word.
 - Two `let` lines for one word are a mistake, and so are two `--let` options.
 - A line may have several labels, and is the total if one is "total", as in "folio 2: total: 20".
+- A line such as "subtotal: 20" is refused, as is any label that has "total" in it among other
+  letters.
 - A colon with no space after it doesn't end a label if it's between digits, as in "2:13:4", or if
   the system spells anything with a colon. A line that can be read with its label ending in two
   places is a mistake. A hyphen settles it, as in "twa:-hund".
 - `test` tries every combination of meanings of the words that the text depends on.
+- A total whose entries are ambiguous comes out if one reading of each makes it exact. The report
+  says which readings it took.
 - `test` rejects a candidate under which a phrase has no reading. If the phrase has none under any
   candidate, that's a mistake in the text, and so is disputing a word that no phrase depends on.
 - An entry in figures is taken as a plain decimal number only if the system can't read it under the
