@@ -145,8 +145,7 @@ fn first_of_each(all: [Frozen<Reading>]) -> List<Frozen<Reading>> {
   claim has_each_once(result, all)
 
   var kept = List<Frozen<Reading>>(), seen = Set<Frozen<Identity>>()
-  for at, each in all {
-    invariant has_each_once(kept, all[..at])
+  for each in all {
     invariant seen.keys() == kept.map(other => other.identity)
 
     if seen.add(each.identity) { kept.push(each) }
