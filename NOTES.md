@@ -2,23 +2,26 @@
 
 ## Open questions
 
-- Is a disputed word that's typed twice, as in `long-hundred = 100 or 120` beside
-  `long hundred = 100 or 120`, one word? A reading that either line gives is shown once. But they're
-  taken as two words, like any spelling that's defined twice. So they can have different meanings in
-  one phrase or text, and `test` tries all four combinations.
+- Where does the "taking" line go for an ambiguous subtotal or carried total, if one of its own
+  entries has no reading? It's put under the sum that it states, below "has no reading", so that the
+  reader can follow the sum that counts it. That sum may take any of its readings.
+- Should "grand total: total: 20" be refused? It has always been taken as the total, and still is.
+  On every other line, a subtotal's too, such a label is a mistake.
 
 ## Rules that must always hold
 
 1. Every generated phrase reads back to the number it came from.
 2. A phrase with several valid readings shows them all, and each of them once.
-3. A disputed value is accepted only if every supplied total comes out exactly.
-4. A value that makes every total come out is never rejected.
+3. A candidate is accepted only if one reading of each phrase makes every subtotal and total exact at
+   once.
+4. A candidate that has such a choice of readings is never rejected.
 5. Nothing is ever rounded, however large the number or small the fraction.
 6. A word means one thing throughout a phrase or a text, and the units that are built on it follow
    that meaning.
 7. I'm told that a system has no phrase for a number only if it has none.
 8. Adding a copy of a rule below it, with hyphens for the spaces in its pattern, changes nothing that
    `read`, `draw` or `test` prints.
+9. A stated amount has the same value where it's checked and where it's counted.
 
 ## Other rules that a user would notice
 
@@ -41,7 +44,8 @@
   in each search. It first tries to do without the words that have several meanings, and then uses
   them. If a word would get two meanings in one phrase, it searches again under each.
 - A spelling may be defined twice, as "third" for 3 and for 1/3. Those are two words, and neither can
-  then be disputed or named in a later formula.
+  then be disputed or named in a later formula. If either line has `or`, the later one is a mistake
+  in every command, whatever `let` says. "longhundred" and "long hundred" are two spellings.
 - In a formula, a hyphen between two names joins them if that spells a word or a slot, as in
   `dix-sept`. If not, it subtracts when one of them is a slot, and is a mistake otherwise. With a
   space beside it, it always subtracts.
@@ -49,9 +53,18 @@
 - `--let` overrides a text's `let`, which overrides the system. Its formula can name only words that
   the system defines above that word.
 - Two `let` lines for one word are a mistake, and so are two `--let` options.
-- A line may have several labels, and is the total if one is "total", as in "folio 2: total: 20".
-- A line such as "subtotal: 20" is refused, as is any label that has "total" in it among other
-  letters.
+- A line may have several labels, and any of them can give its role, as in "folio 2: total: 20".
+  Labels and names ignore case and the kind of gap.
+- A line with two of the roles total, subtotal and less is a mistake. So is any other label that has
+  "total" in it, unless the line is the total.
+- A label's first word ends at a space, a hyphen or a comma. So "less-tithe" deducts, and
+  "less(tithe)" doesn't. An entry with two such labels is subtracted once.
+- A subtotal needs an entry above it, since the heading or the last subtotal. The total's line
+  doesn't interrupt those entries.
+- A name has to match exactly one list above its own, and a list can be carried only once. A name
+  can't be a total or a subtotal.
+- Brackets may nest in a name, and a label may have its own, as in "folio 2: [torn]: [Rents]". If the
+  system can read the brackets as a phrase, they're a name only if a list above has that heading.
 - A colon with no space after it doesn't end a label if it's between digits, as in "2:13:4", or if
   the system spells anything with a colon. A line that can be read with its label ending in two
   places is a mistake. A hyphen settles it, as in "twa:-hund".
@@ -62,4 +75,7 @@
   candidate, that's a mistake in the text, and so is disputing a word that no phrase depends on.
 - An entry in figures is taken as a plain decimal number only if the system can't read it under the
   candidate that's being tried.
-- When a list doesn't add up, the report shows the readings that come nearest.
+- When no choice of readings fits, each stated amount takes a reading that makes its own sum exact,
+  or else the nearest. If several are as good, the sum that counts it takes the one that suits it.
+- A sum with several phrases that have no reading names the first that it counts, or else the one
+  that it states.
