@@ -48,6 +48,8 @@ fn tokenize(text: Str) -> List<Token> {
   tokens
 }
 
+pub fn has_or(text: Str) -> Bool { tokenize(text).any(token => token.text == "or") }
+
 type Parser {
   tokens: List<Token>,
   at: Size = 0,

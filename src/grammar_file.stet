@@ -11,9 +11,10 @@ import ./usage { Meaning, Usage }
 
 type Builder {
   redefinitions: List<Redefinition>,
-  // These two hold what's defined above the current line.
+  // These three hold what's defined above the current line.
   classes: List<Class> = [],
   words: List<Word> = [],
+  first_lines: Map<Text, Line> = Map(),  // The first line to define each spelling, by its key.
 }
 
 // A line from outside the file, such as "hundred = 100 or 120", that replaces a word's values.
@@ -194,6 +195,21 @@ fn Builder.parse_senses(
   distinct
 }
 
+// A spelling that's defined twice is two words, so a disputed one could mean two things at once.
+fn Builder.add_spelling(edit self, line: Line, spelling: Spelling) {
+  first = @first_lines.get(spelling.key) else {
+    @first_lines[spelling.key] = line
+    return
+  }
+
+  if [first, line].any(each => formula_syntax.has_or(split_equation(each).1)) {
+    fail line.mistake(
+      "\"{spelling.text}\" is also defined on line {first.number}, but a word with \"or\" can have "
+        + "only one line. Put any second spellings on that line, after \"|\""
+    )
+  }
+}
+
 fn Builder.parse_word(edit self, line: Line) -> Word {
   var spellings = List<Spelling>()
   for text in split_equation(line).0.split('|').map(each => unicode.trim(each)) {
@@ -202,6 +218,7 @@ fn Builder.parse_word(edit self, line: Line) -> Word {
     if spellings.all(other => other.key != spelling.key) { spellings.push(spelling) }
   }
 
+  for spelling in spellings { @add_spelling(line, spelling) }
   replacement = @redefinitions
     .last_where(each => spellings.any(spelling => spelling.key == each.key))
     .map(each => each.line)

@@ -79,6 +79,30 @@ test "mistakes in words" {
   expect complaint("[number]\n{lines}") == expected
 }
 
+test "a spelling can't be defined twice if either line has \"or\"" {
+  (first, second) = each(("100 or 120", "100 or 120"), ("100", "1 or 1"), ("100 or 120", "120"))
+  again = each("lång hundred", "Lång-Hundred", "la\u{30a}ng, hundred")
+  between = each("one = 1", "[other]")
+  words =
+    "{each("", "c | ")}lång hundred = {first}\n{between}\n{each("", "d | ")}{again} = {second}"
+  expect complaint("[number]\n{words}")
+    == "f:4: \"{again}\" is also defined on line 2, but a word with \"or\" can have only one line. "
+      + `Put any second spellings on that line, after "|"`
+}
+
+expect complaint("[number]\na = 1\na = 2\na = 3 or 4").starts_with("f:4: ")
+
+test "a spelling may come twice on one line, or on two that have no \"or\"" {
+  lines = each(
+    "long hundred | long-hundred = 100 or 120",
+    "third = 3\nthird = 1/3",
+    "score = 20\none or two = 2 score\none or two = 3 score",
+    "heap = 2 or 3\nload = 2 heap\nLoad = 3 heap",
+    "longhundred = 100 or 120\nlong hundred = 100 or 120",
+  )
+  expect complaint("[number]\n{lines}") == "accepted"
+}
+
 test "mistakes in rules" {
   (line, expected) = each(
     ("<number> more = number + 1", "there's no class [number] above this one"),

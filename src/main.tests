@@ -399,14 +399,36 @@ test "convert takes each meaning once, however many ways a rule is typed" with s
   })
 }
 
-test "two disputed words that are spelled alike may still differ in meaning" with scenarios {
+test "two disputed words that differ only in a gap may still differ in meaning" with scenarios {
   with_samples(() => {
-    write_file("s", "[w]\nheap = 2 or 3\nHeap = 2 or 4\n[number]\n<w>\n<a:w> <b:w> = 10 * a + b")
+    units = "[u]\nbig heap = 2 or 3\nbigheap = 2 or 4\n[w]\nheap = big heap\nHeap = bigheap\n"
+    write_file("s", units + "[number]\n<w>\n<a:w> <b:w> = 10 * a + b")
 
-    // Both of these need Heap = 2, which is shown as one reading with heap = 2.
+    // Both of these need bigheap = 2, which is shown as one reading with big heap = 2.
     expect run_command("say s 32").stdout
-      .contains("  reads as 32 = 10 × 3 + 2, where heap = 3, Heap = 2\n")
+      .contains("  reads as 32 = 10 × 3 + 2, where big heap = 3, bigheap = 2\n")
     write_file("text", "[A]\nheap\ntotal: 2\n[B]\nheap\ntotal: 3")
-    expect run_command("test s text").stdout.ends_with("\n\nAccepted: heap = 3, Heap = 2\n")
+    expect run_command("test s text").stdout.ends_with("\n\nAccepted: big heap = 3, bigheap = 2\n")
+  })
+}
+
+test "every command refuses a disputed word that's defined twice" with scenarios {
+  with_samples(() => {
+    write_file("s", "[number]\nlong-hundred | c = 100 or 120\nlong hundred = 100 or 120\n")
+    write_file("text", "[A]\nlong hundred\ntotal: 120")
+    command = each(
+      "read s 'long hundred'",
+      "read s c --let c=100",
+      "draw s c",
+      "say s 100",
+      "convert s latin.txt c",
+      "convert latin.txt s centum",
+      "test s text",
+    )
+    expect run_command(command) == complains(
+      2,
+      `s:3: "long hundred" is also defined on line 2, but a word with "or" can have only one line. `
+        + `Put any second spellings on that line, after "|"`,
+    )
   })
 }

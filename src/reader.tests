@@ -103,8 +103,7 @@ fn summaries(system: Str, phrase: Str) -> List<Text> {
 
 test "a disputed word that's typed in two ways has each meaning once" {
   again = each("lång hundred", "Lång-Hundred", "la\u{30a}ng, hundred")
-  values = each("100 or 120", "120 or 100")
-  words = "[w]\nlång hundred = 100 or 120\n{again} = {values}\n"
+  words = "[w]\nlång hundred | {again} = {each("100 or 120", "120 or 100")}\n"
   expect summaries(words + "[number]\nhalf <w> = w / 2", "half lång hundred")
     == ["50 = 100 × 1/2, where lång hundred = 100", "60 = 120 × 1/2, where lång hundred = 120"]
 }
@@ -115,7 +114,8 @@ test "units that differ only in a gap give one reading" {
 }
 
 test "readings of one value stay apart if a word, a grouping, a formula or a meaning differs" {
-  words = "[u]\nscore = 20\ntwenty = 20\nscóre = 20\nheap = 3 or 1\n[d]\ntwo = 2\n"
+  words = "[u]\nscore = 20\ntwenty = 20\nscóre = 20\nheap = 3 or 1\n"
+    + "whim = 1 or 2\nfancy = 1 or 2\n[d]\ntwo = 2\n"
   lines = each(
     "<d> fold = d * score\n<d>-fold = d * twenty",
     "<d> fold = d * score\n<d>-fold = d * scóre",
@@ -123,9 +123,9 @@ test "readings of one value stay apart if a word, a grouping, a formula or a mea
     "<d> fold = d * 20\ntwo-fold = two * 20",
     "<d> fold = d * 20\n<d>-fold = 20 * d",
     "two fold = 40\nTwo-fold = 2 * 20",
-    "two fold = 40\nTwo-fold = 40 or 48",
+    "two fold = 40\nTwo-fold = 40 * whim",
     "<d> fold = d * 20\n<d>-fold = d * 20 if d < heap",
-    "load | two fold = 40 or 48\nlast | two-fold = 40 or 48",
+    "two fold = 40 * whim\ntwo-fold = 40 * fancy",
   )
   found = summaries("{words}[number]\n{lines}", "two fold")
   expect found.count(line => line.starts_with("40")) == 2
