@@ -17,8 +17,19 @@ pub data Entry {
   plain_number: Fraction?,  // Its value under a candidate that leaves it no possibility.
 }
 
+// Something that a sum counts.
+pub data Term { entry: Entry, is_deducted: Bool }
+
+// What the term adds to its sum if its phrase has this value. It also turns that back into the
+// value.
+pub fn Term.signed(self, value: Fraction) -> Fraction {
+  if @is_deducted { value.negated() } else { value }
+}
+
 // A list and its stated total.
-pub data Account { title: Text, entries: List<Entry>, total: Entry }
+pub data Account { title: Text, terms: List<Term>, total: Entry }
+
+pub fn Account.phrases(self) -> List<Entry> { @terms.map(term => term.entry) + [@total] }
 
 // A text whose phrases haven't been read, since its `let` lines have to go into the system first.
 pub data Document { lets: List<Line>, sections: List<Section> }
@@ -51,15 +62,20 @@ pub fn parse(file_name: Str, contents: Str) -> Document {
 }
 
 // A line may have several labels, as "folio 2: cod: a hundred" does.
-fn labels(line: Line) -> List<Text> {
-  (before, some(_)) = line.text.cut_last(':') else return []
+fn labels(text: Str) -> List<Text> {
+  (before, some(_)) = text.cut_last(':') else return []
   before.split(':').map(label => letters.key(unicode.trim(label)))
 }
 
-fn is_total(line: Line) -> Bool { labels(line).any(label => label == "total") }
+fn is_total(line: Line) -> Bool { labels(line.text).any(label => label == "total") }
 
 // Adding up a subtotal would count its entries twice, and leave it unchecked.
-fn resembles_total(line: Line) -> Bool { labels(line).any(label => label.contains("total")) }
+fn resembles_total(line: Line) -> Bool { labels(line.text).any(label => label.contains("total")) }
+
+// The phrase is cut off first, since it may have "less" and a colon of its own.
+fn is_deduction(line: Line, phrase: Str) -> Bool {
+  labels(line.text.trim_suffix(phrase)).any(label => label.words().first() == "less")
+}
 
 // Whether the colon between these two texts can end a label. Those in "2:13:4" can't.
 fn may_end_label(system: Grammar, before: Str, after: Str) -> Bool {
@@ -129,19 +145,38 @@ fn read_entry(system: Grammar, line: Line) -> Entry {
   }
 }
 
-// Whether the account has the section's only total, and an entry for each of its other lines.
+spec fn Term.is_read_from(self, line: Line, system: Grammar) -> Bool {
+  @entry.is_read_from(line, system) and @is_deducted == is_deduction(line, @entry.phrase)
+}
+
+fn read_term(system: Grammar, line: Line) -> Term {
+  claim if succeeds { result.is_read_from(line, system) }
+
+  entry = read_entry(system, line)
+  Term { is_deducted: is_deduction(line, entry.phrase), entry }
+}
+
+fn check_roles(system: Grammar, line: Line) {
+  // The line is read only if it might be a deduction.
+  if is_total(line) and is_deduction(line, "") and read_term(system, line).is_deducted {
+    fail line.mistake("a line can have only one of the roles total, subtotal and less")
+  }
+}
+
+// Whether the account has the section's only total, and a term for each of its other lines.
 spec fn Account.is_read_from(self, section: Section, system: Grammar) -> Bool {
   totals = section.lines.filter(line => is_total(line))
   others = section.lines.filter(line => not is_total(line))
   totals.size == 1
     and @total.is_read_from(totals[0], system)
-    and @entries.size == others.size
-    and every at in 0..others.size { @entries[at].is_read_from(others[at], system) }
+    and @terms.size == others.size
+    and every at in 0..others.size { @terms[at].is_read_from(others[at], system) }
 }
 
 fn read_account(system: Grammar, section: Section) -> Account {
   claim if succeeds { result.is_read_from(section, system) }
 
+  for line in section.lines { check_roles(system, line) }
   others = section.lines.filter(line => not is_total(line))
   if others.first_where(line => resembles_total(line)) is some(line) {
     fail line.mistake(
@@ -152,12 +187,12 @@ fn read_account(system: Grammar, section: Section) -> Account {
   [total] = section.lines.filter(line => is_total(line))
     else fail section.heading.mistake("[{section.name}] needs exactly one line \"total: PHRASE\"")
 
-  entries = others.map(line => read_entry(system, line))
-  if entries.is_empty() {
+  terms = others.map(line => read_term(system, line))
+  if terms.is_empty() {
     fail section.heading.mistake("[{section.name}] has nothing to add up")
   }
 
-  Account { title: section.name, entries, total: read_entry(system, total) }
+  Account { title: section.name, terms, total: read_entry(system, total) }
 }
 
 // Whether there's an account for each of the text's lists.

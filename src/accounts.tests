@@ -7,6 +7,10 @@ fn describe(entry: Entry) -> Text {
   entry.possibilities.map(each => each.amount.text()).join(" or ")
 }
 
+fn describe_term(term: Term) -> Text {
+  if term.is_deducted { "-{describe(term.entry)}" } else { describe(term.entry) }
+}
+
 fn summary(contents: Str) -> Text { summary_in(samples.system("scores"), contents) }
 
 fn summary_in(system: Grammar, contents: Str) -> Text {
@@ -15,7 +19,9 @@ fn summary_in(system: Grammar, contents: Str) -> Text {
   }
 
   found
-    .map(each => "{each.title}: {each.entries.map(describe).join(" + ")} = {describe(each.total)}")
+    .map(
+      each => "{each.title}: {each.terms.map(describe_term).join(" + ")} = {describe(each.total)}"
+    )
     .join("; ")
 }
 
@@ -86,3 +92,23 @@ test "a hyphen settles where a label ends" {
 }
 
 expect summary("[A]\ncod: 20\u{2028}ling: 100\ntotal: 120") == "A: 20 + 100 = 120"
+
+test "an entry is deducted if any of its labels begins with the word less" {
+  label = each("less", "LESS tithe", "less-tithe", "Less, tithe", "- less tithe", "less: less")
+  expect summary("[A]\n{each("", "folio 2: ")}{label}:{each("", " ", " cod: ")}two\ntotal: 1")
+    == "A: -2 = 1"
+}
+
+expect summary("[A]\n{each("Lessingham", "lesser", "tithe less", "more or less")}: two\ntotal: 1")
+  == "A: 2 = 1"
+
+test "less in a phrase isn't a label, even before a colon" {
+  link = each(" ", ":", ": ")
+  system = grammar_file.parse("s", "[f]\n0..59\n[number]\nless <a:f>{link}<b:f> x = b - a")
+  phrase = "less 1{link}20 x"
+  expect summary_in(system, "[A]\n{phrase}\ncod: {phrase}\nless: {phrase}\ntotal: {phrase}")
+    == "A: 19 + 19 + -19 = 19"
+}
+
+expect summary("[A]\none\n{each("less: total", "total: less tithe")}: 1{each("", "\ntotal: 1")}")
+  == "f:3: a line can have only one of the roles total, subtotal and less"

@@ -17,10 +17,10 @@ spec fn can_mean(entry: Entry, value: Fraction, candidate: Usage) -> Bool {
 
 // Whether the tally has a value for every line of the list, all under the same candidate.
 spec fn is_tally_of(counted: Tally, account: Account, candidate: Usage) -> Bool {
-  counted.entries.size == account.entries.size
+  counted.entries.size == account.terms.size
     and can_mean(account.total, counted.total, candidate)
-    and every at in 0..account.entries.size {
-      can_mean(account.entries[at], counted.entries[at], candidate)
+    and every at, term in account.terms {
+      can_mean(term.entry, term.signed(counted.entries[at]), candidate)
     }
 }
 
@@ -57,17 +57,19 @@ fn examine(account: Account, candidate: Usage) -> Finding {
   claim if comes_out(account, candidate) { result is :exact(_) }
 
   var entries = List<Choices>()
-  for at, entry in account.entries {
+  for at, term in account.terms {
     invariant entries.size == at
     invariant every done in 0..at {
       every value: Fraction {
-        if can_mean(account.entries[done], value, candidate) { entries[done].has(value) }
+        if can_mean(account.terms[done].entry, value, candidate) {
+          entries[done].has(account.terms[done].signed(value))
+        }
       }
     }
 
-    values = values_of(entry, candidate)
-    if values.is_empty() { return :unreadable(entry) }
-    entries.push(values)
+    values = values_of(term.entry, candidate)
+    if values.is_empty() { return :unreadable(term.entry) }
+    entries.push(values.map(value => term.signed(value)))
   }
 
   totals = values_of(account.total, candidate)
@@ -98,7 +100,7 @@ fn try_candidate(lists: [Account], candidate: Usage) -> Trial {
 
 // Whether some reading in the list assumes a meaning for the word that's defined on this line.
 spec fn depends_on(account: Account, line: Int) -> Bool {
-  any entry in account.entries + [account.total] {
+  any entry in account.phrases() {
     any each in entry.possibilities { each.usage.meanings.any(meaning => meaning.line == line) }
   }
 }
@@ -113,7 +115,7 @@ fn words_in_question(lists: [Account]) -> Set<Int> {
 
   var lines = Set<Int>()
   for account in lists {
-    for entry in account.entries + [account.total] {
+    for entry in account.phrases() {
       for each in entry.possibilities {
         lines.extend(each.usage.meanings.map(meaning => meaning.line))
       }

@@ -45,6 +45,12 @@ test "a value isn't accepted by adding up a subtotal that contradicts it" {
   }
 }
 
+test "a deduction is subtracted, and may be all that a word is tested by" {
+  expect accepted("[a]\n200\nless tithe: a hundred\ntotal: 80") == ["hundred = 120"]
+  expect accepted("[a]\n200\nless tithe: a hundred\ntotal: {each(300, 320)}") == []
+  expect accepted("[a]\n20\nless: a hundred\ntotal: {each(80, 100)}") == []
+}
+
 test "a word is tested through the units that are built on it" {
   expect accepted("let dozen = 12 or 13\n[a]\na gross\ntotal: 156") == ["dozen = 13"]
 }

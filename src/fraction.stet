@@ -68,6 +68,12 @@ pub fn Fraction.minus(self, other: Fraction) -> Fraction {
   reduced(top, @denominator.mul(other.denominator))
 }
 
+pub fn Fraction.negated(self) -> Fraction {
+  claim result.top() == -@top() and result.bottom() == @bottom()
+
+  Fraction { numerator: @numerator.neg(), denominator: @denominator }
+}
+
 pub fn Fraction.times(self, other: Fraction) -> Fraction {
   claim result.is_ratio(@top() * other.top(), @bottom() * other.bottom())
 

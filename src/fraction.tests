@@ -8,6 +8,7 @@ expect parse("78") == whole(78)
 expect parse(each("2.5", "2.50", "5/2", "10/4", "2 1/2")) == ratio(5, 2)
 expect parse(each("", "-1", "+1", "1/0", "1/", ".5", "1.", "1 2", "1/2/3", "1e3", "ten")) is none
 expect "{ratio(5, 2)}, {ratio(-1, 3)}, {ratio(-7, 2)}, {ratio(0, 9)}" == "2 1/2, -1/3, -3 1/2, 0"
+expect ratio(5, 2).negated() == ratio(-5, 2) and whole(0).negated() == whole(0)
 expect ratio(-1, 2).floor() == whole(-1) and ratio(5, 2).floor() == whole(2)
 expect ratio(3, 2).gcd(ratio(-9, 4)) == ratio(3, 4) and whole(0).gcd(whole(0)) == whole(0)
 

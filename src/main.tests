@@ -432,3 +432,18 @@ test "every command refuses a disputed word that's defined twice" with scenarios
     )
   })
 }
+
+fn rejects(lines: Str) -> CommandResult {
+  CommandResult { ..prints("{lines}\n\nNothing fits every total."), exit_code: 1 }
+}
+
+test "a deduction is shown at its own value, and may take a sum below zero" with scenarios {
+  with_samples(() => {
+    write_file("text", "[Cod]\n37 1/2\nless spoiled: two less than four score\ntotal: 1")
+    expect run_command("test scores.txt text") == rejects("""
+      the text as written: doesn't fit
+        Cod: adds up to -2 1/2, which is 3 1/2 short of the stated 1
+          taking "two less than four score" on line 3 as 40
+      """)
+  })
+}

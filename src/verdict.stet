@@ -13,11 +13,12 @@ fn choice_made(entry: Entry, value: Fraction, candidate: Usage) -> Text? {
 // Says which reading was taken for each phrase that the candidate leaves ambiguous.
 fn choices_made(account: Account, counted: Tally, candidate: Usage) -> List<Text> {
   var lines = List<Text>()
-  values = counted.entries + [counted.total]
-  for at, entry in account.entries + [account.total] {
-    if choice_made(entry, values[at], candidate) is some(line) { lines.push(line) }
+  for at, term in account.terms {
+    value = term.signed(counted.entries[at])
+    if choice_made(term.entry, value, candidate) is some(line) { lines.push(line) }
   }
 
+  if choice_made(account.total, counted.total, candidate) is some(line) { lines.push(line) }
   lines
 }
 
