@@ -74,7 +74,7 @@ fn examine(account: Account, candidate: Usage) -> Finding {
 
   totals = values_of(account.total, candidate)
   if totals.is_empty() { return :unreadable(account.total) }
-  counted = tally.closest(entries, totals)
+  counted = tally.closest(entries, totals)[0]
   if counted.is_exact() { :exact(counted) } else { :off(counted) }
 }
 

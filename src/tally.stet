@@ -140,34 +140,33 @@ fn first_sum(entries: [Choices]) -> Fraction {
   sum
 }
 
-// Returns the positions of the sum and the total that are nearest to each other.
-fn nearest_pair(sums: Sums, totals: Choices) -> (Size, Size) {
+// How near the sums come to one value of the total, and the position of the first that does.
+type Approach { total: Fraction, position: Size, gap: Fraction }
+
+fn nearest_sum(sums: Sums, total: Fraction) -> Approach {
   require sums.size > 0
-  claim result.0 < sums.size and result.1 < totals.size
-  claim every total in totals {
-    every sum in sums.keys() {
-      if sum.is_exactly(total.ratio()) {
-        sums.keys()[result.0].is_exactly(totals[result.1].ratio())
-      }
-    }
+  claim result.total == total and result.position < sums.size and result.gap.top() >= 0
+  claim result.gap.is_zero() == sums.keys()[result.position].is_exactly(total.ratio())
+  claim every sum in sums.keys() {
+    if sum.is_exactly(total.ratio()) { result.gap.is_zero() }
   }
 
-  var best: (Size, Size) = (0, 0), least_gap = sums.key_at(0).distance(totals[0])
-  for index, total in totals {
-    invariant every earlier in totals[..index] {
-      every sum in sums.keys() { not sum.is_exactly(earlier.ratio()) }
-    }
-
-    for at in 0..sums.size {
-      invariant every sum in sums.keys()[..at] { not sum.is_exactly(total.ratio()) }
-
-      gap = sums.key_at(at).distance(total)
-      if gap.is_zero() { return (at, index) }
-      if gap.is_below(least_gap) { (best, least_gap) = ((at, index), gap) }
-    }
+  var position: Size = 0, least_gap = sums.key_at(0).distance(total)
+  for at in 1..sums.size {
+    if least_gap.is_zero() { break }
+    gap = sums.key_at(at).distance(total)
+    if gap.is_below(least_gap) { (position, least_gap) = (at, gap) }
   }
 
-  best
+  Approach { total, position, gap: least_gap }
+}
+
+// Returns an approach for each of the totals that are nearest to a sum.
+fn nearest_totals(sums: Sums, totals: Choices) -> List<Approach> {
+  approaches = Set.of(totals).keys().map(total => nearest_sum(sums, total))
+  var least_gap = approaches[0].gap
+  for each in approaches { least_gap = fraction.least(least_gap, each.gap) }
+  approaches.filter(each => not least_gap.is_below(each.gap))
 }
 
 // Returns a value for each entry, such that they make the sum at this position.
@@ -193,29 +192,24 @@ fn trace_back(sums: Sums, position: Size, entries: [Choices]) -> List<Fraction> 
   values
 }
 
-// Chooses among the values of ambiguous phrases, to bring the sum as near to the total as it can
-// be.
-pub fn closest(entries: [Choices], totals: Choices) -> Tally {
-  claim are_drawn_from(result.entries, entries) and totals.has(result.total)
+// Tallies that are equally good, each for a different value of the total.
+pub type Tallies = List<Tally> where it.size > 0
 
-  // If any choice adds up, this one does.
+// Chooses among the values of ambiguous phrases, to bring the sum as near to the total as it can
+// be. If that leaves the total a choice of values, there's a tally for each.
+pub fn closest(entries: [Choices], totals: Choices) -> Tallies {
+  claim every found in result {
+    are_drawn_from(found.entries, entries) and totals.has(found.total)
+  }
+
+  // If any choice adds up, these all do, and one has its total.
   claim every other: Tally {
     if are_drawn_from(other.entries, entries) and totals.has(other.total) and other.adds_up() {
-      result.adds_up()
+      result.all(found => found.adds_up()) and result.any(found => found.total == other.total)
     }
   }
 
   sums = reachable_sums(entries)
-  (position, total_pick) = nearest_pair(sums, totals)
-  found = Tally { entries: trace_back(sums, position, entries), total: totals[total_pick] }
-  proof adds_up_by_counts(grid_of(entries), found, sums.keys()[position])
-  prove every other: Tally {
-    if are_drawn_from(other.entries, entries) and other.adds_up() {
-      any sum in sums.keys() { sum.is_exactly(other.total.ratio()) }
-    }
-  } by {
-    total_is_reached(sums, entries, other)
-  }
-
-  found
+  nearest_totals(sums, totals)
+    .map(each => Tally { entries: trace_back(sums, each.position, entries), total: each.total })
 }

@@ -13,9 +13,14 @@ test "it gets as close as trying every combination does" (entries: Entries, tota
 
   gap = sums.flat_map(sum => totals.map(total => (sum - total).abs())).min() else panic("no sums")
 
-  found = closest(entries.map(values => thirds(values)), thirds(totals))
-  expect found.sum().distance(found.total) == third(gap)
-  expect found.is_exact() == (gap == 0)
+  nearest = Set.of(totals).keys().filter(total => sums.any(sum => (sum - total).abs() == gap))
+
+  tallies = closest(entries.map(values => thirds(values)), thirds(totals))
+  expect tallies.map(found => found.total) == nearest.map(total => third(total))
+  for found in tallies {
+    expect found.sum().distance(found.total) == third(gap)
+    expect found.is_exact() == (gap == 0)
+  }
 }
 
 test "a near miss isn't exact" {
@@ -25,10 +30,10 @@ test "a near miss isn't exact" {
 }
 
 test "many ambiguous entries don't need every combination to be tried" {
-  expect closest(List.filled(200, thirds([3, 12])), [whole(500)]).is_exact()
+  expect closest(List.filled(200, thirds([3, 12])), [whole(500)])[0].is_exact()
 }
 
 test "no sum is passed over, even among tens of thousands" {
   entries = List.filled_by(15, bit => Choices([whole(0), whole(1 << bit)]))
-  expect closest(entries, [whole(each(21845, 32767))]).is_exact()
+  expect closest(entries, [whole(each(21845, 32767))])[0].is_exact()
 }
