@@ -17,8 +17,12 @@ pub data Entry {
   plain_number: Fraction?,  // Its value under a candidate that leaves it no possibility.
 }
 
+pub type Source =
+  | own(Entry)
+  | stated_by(sum: Size)  // The position of an earlier sum, whose stated amount this is.
+
 // Something that a sum counts.
-pub data Term { entry: Entry, is_deducted: Bool }
+pub data Term { source: Source, is_deducted: Bool = false }
 
 // What the term adds to its sum if its phrase has this value. It also turns that back into the
 // value.
@@ -26,10 +30,15 @@ pub fn Term.signed(self, value: Fraction) -> Fraction {
   if @is_deducted { value.negated() } else { value }
 }
 
-// A list and its stated total.
-pub data Account { title: Text, terms: List<Term>, total: Entry }
+// A subtotal or a total. A text's sums are kept in the order of its report, so each comes before
+// the one that counts it.
+pub data Sum { title: Text, is_subtotal: Bool, terms: List<Term>, stated: Entry }
 
-pub fn Account.phrases(self) -> List<Entry> { @terms.map(term => term.entry) + [@total] }
+// Its own entries and then its stated amount, so each of a text's phrases belongs to one sum.
+pub fn Sum.phrases(self) -> List<Entry> {
+  own = @terms.filter_map(term => if term.source is :own(entry) { entry } else { none })
+  own + [@stated]
+}
 
 // A text whose phrases haven't been read, since its `let` lines have to go into the system first.
 pub data Document { lets: List<Line>, sections: List<Section> }
@@ -69,8 +78,13 @@ fn labels(text: Str) -> List<Text> {
 
 fn is_total(line: Line) -> Bool { labels(line.text).any(label => label == "total") }
 
-// Adding up a subtotal would count its entries twice, and leave it unchecked.
-fn resembles_total(line: Line) -> Bool { labels(line.text).any(label => label.contains("total")) }
+fn is_subtotal(line: Line) -> Bool { labels(line.text).any(label => means_subtotal(label)) }
+fn means_subtotal(label: Str) -> Bool { label is "subtotal" | "sub total" }
+
+// Adding up a "page total" would count its entries twice, and leave it unchecked.
+fn resembles_total(line: Line) -> Bool {
+  labels(line.text).any(label => label.contains("total") and not means_subtotal(label))
+}
 
 // The phrase is cut off first, since it may have "less" and a colon of its own.
 fn is_deduction(line: Line, phrase: Str) -> Bool {
@@ -146,35 +160,60 @@ fn read_entry(system: Grammar, line: Line) -> Entry {
 }
 
 spec fn Term.is_read_from(self, line: Line, system: Grammar) -> Bool {
-  @entry.is_read_from(line, system) and @is_deducted == is_deduction(line, @entry.phrase)
+  @source is :own(entry)
+    and entry.is_read_from(line, system)
+    and @is_deducted == is_deduction(line, entry.phrase)
+}
+
+spec fn are_terms_of(terms: [Term], lines: [Line], system: Grammar) -> Bool {
+  terms.size == lines.size
+    and every at in 0..lines.size { terms[at].is_read_from(lines[at], system) }
 }
 
 fn read_term(system: Grammar, line: Line) -> Term {
   claim if succeeds { result.is_read_from(line, system) }
 
   entry = read_entry(system, line)
-  Term { is_deducted: is_deduction(line, entry.phrase), entry }
+  Term { is_deducted: is_deduction(line, entry.phrase), source: :own(entry) }
 }
 
 fn check_roles(system: Grammar, line: Line) {
+  if not is_total(line) and not is_subtotal(line) { return }
+
   // The line is read only if it might be a deduction.
-  if is_total(line) and is_deduction(line, "") and read_term(system, line).is_deducted {
+  is_deducted = is_deduction(line, "") and read_term(system, line).is_deducted
+  if is_deducted or (is_total(line) and is_subtotal(line)) {
     fail line.mistake("a line can have only one of the roles total, subtotal and less")
   }
 }
 
-// Whether the account has the section's only total, and a term for each of its other lines.
-spec fn Account.is_read_from(self, section: Section, system: Grammar) -> Bool {
+// Whether these sums have all of the section's lines, if they come at this position in the text.
+// Each subtotal counts the run of lines above it. The only total counts each subtotal, and then the
+// last run.
+spec fn are_sums_of(sums: [Sum], start: Int, section: Section, system: Grammar) -> Bool {
   totals = section.lines.filter(line => is_total(line))
   others = section.lines.filter(line => not is_total(line))
+  subtotals = others.filter(line => is_subtotal(line))
+  runs = others.split_where(line => is_subtotal(line))
+  last = subtotals.size
   totals.size == 1
-    and @total.is_read_from(totals[0], system)
-    and @terms.size == others.size
-    and every at in 0..others.size { @terms[at].is_read_from(others[at], system) }
+    and sums.size == last + 1
+    and runs.size == last + 1
+    and sums[last].terms.size >= last
+    and sums[last].stated.is_read_from(totals[0], system)
+    and are_terms_of(sums[last].terms[last..], runs[last], system)
+    and every at in 0..last {
+      sums[at].stated.is_read_from(subtotals[at], system)
+        and are_terms_of(sums[at].terms, runs[at], system)
+        and not sums[last].terms[at].is_deducted
+        and sums[last].terms[at].source is :stated_by(position)
+        and position == start + at
+    }
 }
 
-fn read_account(system: Grammar, section: Section) -> Account {
-  claim if succeeds { result.is_read_from(section, system) }
+// Returns the list's subtotals and then its total. The lists above it have `start` sums.
+fn read_list(system: Grammar, section: Section, start: Size) -> List<Sum> {
+  claim if succeeds { are_sums_of(result, start, section, system) }
 
   for line in section.lines { check_roles(system, line) }
   others = section.lines.filter(line => not is_total(line))
@@ -187,22 +226,48 @@ fn read_account(system: Grammar, section: Section) -> Account {
   [total] = section.lines.filter(line => is_total(line))
     else fail section.heading.mistake("[{section.name}] needs exactly one line \"total: PHRASE\"")
 
-  terms = others.map(line => read_term(system, line))
-  if terms.is_empty() {
+  if others.is_empty() {
     fail section.heading.mistake("[{section.name}] has nothing to add up")
   }
 
-  Account { title: section.name, terms, total: read_entry(system, total) }
+  subtotals = others.filter(line => is_subtotal(line))
+  runs = others.split_where(line => is_subtotal(line))
+  var sums = List<Sum>(), counted = List<Term>()
+  for at, subtotal in subtotals {
+    terms = runs[at].map(line => read_term(system, line))
+    if terms.is_empty() {
+      fail subtotal.mistake("this subtotal has no entries to add up")
+    }
+
+    stated = read_entry(system, subtotal)
+    sums.push(Sum { title: section.name, is_subtotal: true, terms, stated })
+    counted.push(Term { source: :stated_by(start + at) })
+  }
+
+  counted.append(runs[subtotals.size].map(line => read_term(system, line)))
+  stated = read_entry(system, total)
+  sums.push(Sum { title: section.name, is_subtotal: false, terms: counted, stated })
+  sums
 }
 
-// Whether there's an account for each of the text's lists.
-pub spec fn Document.reads_as(self, lists: [Account], system: Grammar) -> Bool {
-  lists.size == @sections.size
-    and every at in 0..lists.size { lists[at].is_read_from(@sections[at], system) }
+// Whether these are the sums of each section in turn.
+spec fn are_read_from(sums: [Sum], sections: [Section], system: Grammar) -> Bool {
+  section = sections.last() else return sums.is_empty()
+  subtotals = section.lines.filter(line => not is_total(line)).filter(line => is_subtotal(line))
+  start = sums.size - subtotals.size - 1
+  start >= 0
+    and are_sums_of(sums[start..], start, section, system)
+    and are_read_from(sums[..start], sections[..sections.size - 1], system)
 }
 
-pub fn Document.read(self, system: Grammar) -> List<Account> {
+pub spec fn Document.reads_as(self, sums: [Sum], system: Grammar) -> Bool {
+  are_read_from(sums, @sections, system)
+}
+
+pub fn Document.read(self, system: Grammar) -> List<Sum> {
   claim if succeeds { @reads_as(result, system) }
 
-  @sections.map(section => read_account(system, section))
+  var sums = List<Sum>()
+  for section in @sections { sums.append(read_list(system, section, sums.size)) }
+  sums
 }

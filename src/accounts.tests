@@ -8,7 +8,12 @@ fn describe(entry: Entry) -> Text {
 }
 
 fn describe_term(term: Term) -> Text {
-  if term.is_deducted { "-{describe(term.entry)}" } else { describe(term.entry) }
+  value = match term.source {
+    :own(entry) => describe(entry)
+    :stated_by(sum) => "#{sum}"
+  }
+
+  if term.is_deducted { "-{value}" } else { value }
 }
 
 fn summary(contents: Str) -> Text { summary_in(samples.system("scores"), contents) }
@@ -20,7 +25,7 @@ fn summary_in(system: Grammar, contents: Str) -> Text {
 
   found
     .map(
-      each => "{each.title}: {each.terms.map(describe_term).join(" + ")} = {describe(each.total)}"
+      each => "{each.title}: {each.terms.map(describe_term).join(" + ")} = {describe(each.stated)}"
     )
     .join("; ")
 }
@@ -30,7 +35,7 @@ expect summary("[A]\nfolio 2: cod: a hundred\n2 1/2\nTotal : ten\n[B]\ntotal: 1\
 
 expect summary("[A]\none\n{each("folio 2: total", "total: cod")}: two") == "A: 1 = 2"
 
-expect summary("[A]\n{each("total cod", "subtotal")}: one\ntotal: two")
+expect summary("[A]\n{each("total cod", "subtotals", "page total: subtotal")}: one\ntotal: two")
   == `f:2: if this is a total, label it "total" in a list of its own, or else reword its label`
 
 // Lists or lines that repeat all count.
@@ -53,8 +58,12 @@ test "no line that calls itself a total is added up" {
   before = each("", "sub", "Sub-", "grand ", "folio 2: ", "summa ", "\u{200f}")
   after = each("", "s", "is", " of cod", ": cod", ".")
   label = "{before}{each("total", "TOTAL")}{after}"
-  expect parse("f", "[A]\none\n{label}: one\ntotal: two")
-    .read(samples.system("scores")) fails Mistake { .. }
+  text = "[A]\none\n{label}: one\ntotal: two"
+  if before is "sub" | "Sub-" and after is "" | ": cod" {
+    expect summary(text) == "A: 1 = 1; A: #0 = 2"
+  } else {
+    expect parse("f", text).read(samples.system("scores")) fails Mistake { .. }
+  }
 }
 
 test "a colon inside a phrase doesn't end a label" {
@@ -110,5 +119,23 @@ test "less in a phrase isn't a label, even before a colon" {
     == "A: 19 + 19 + -19 = 19"
 }
 
-expect summary("[A]\none\n{each("less: total", "total: less tithe")}: 1{each("", "\ntotal: 1")}")
-  == "f:3: a line can have only one of the roles total, subtotal and less"
+test "a line can't have two roles" {
+  label = each("less: total", "total: less tithe", "subtotal: less", "sub-total: total")
+  expect summary("[A]\none\n{label}: 1{each("", "\ntotal: 1")}")
+    == "f:3: a line can have only one of the roles total, subtotal and less"
+}
+
+test "a subtotal counts the entries above it, wherever the total is" {
+  label = each("subtotal", "Sub-total", "SUB TOTAL", "folio 1: subtotal", "subtotal: folio 1")
+  var lines: List<Text> = ["1", "2", "{label}: 3", "less: 4", "{label}: 5", "6"]
+  lines.insert(each(0..=6), "total: 7")
+  expect summary("[A]\n8\ntotal: 9\n[B]\n{lines.join("\n")}")
+    == "A: 8 = 9; B: 1 + 2 = 3; B: -4 = 5; B: #1 + #2 + 6 = 7"
+}
+
+expect summary(
+  each("[A]\n1\nsubtotal: 1\nsubtotal: 1\ntotal: 1", "[A]\n\ntotal: 1\nsubtotal: 1\n1")
+) == "f:4: this subtotal has no entries to add up"
+
+expect summary("[A]\n1\nsubtotal: 1") == `f:1: [A] needs exactly one line "total: PHRASE"`
+expect summary("[A]\n1\ngrand total: total: 1") == "A: 1 = 1"

@@ -1,9 +1,9 @@
 // Tries each candidate meaning of the disputed words against a text's totals.
-import ./accounts { Account, Entry }
+import ./accounts { Entry, Sum, Term }
 import ./fraction { Fraction }
 import ./grammar { Grammar, Word }
 import ./source { Mistake }
-import ./tally { Choices, Tally }
+import ./tally { Choices, Tallies, Tally }
 import ./usage { Usage }
 
 // Whether the entry can mean this value, when words are used this way.
@@ -15,30 +15,34 @@ spec fn can_mean(entry: Entry, value: Fraction, candidate: Usage) -> Bool {
   }
 }
 
-// Whether the tally has a value for every line of the list, all under the same candidate.
-spec fn is_tally_of(counted: Tally, account: Account, candidate: Usage) -> Bool {
-  counted.entries.size == account.terms.size
-    and can_mean(account.total, counted.total, candidate)
-    and every at, term in account.terms {
-      can_mean(term.entry, term.signed(counted.entries[at]), candidate)
-    }
-}
-
-spec fn comes_out(account: Account, candidate: Usage) -> Bool {
-  any counted: Tally {
-    is_tally_of(counted, account, candidate) and counted.adds_up()
+// Whether there's a value for each of the text's phrases, all under the same candidate, with which
+// every sum is exact.
+spec fn is_solution(tallies: [Tally], sums: [Sum], candidate: Usage) -> Bool {
+  tallies.size == sums.size and every at, sum in sums {
+    tallies[at].adds_up()
+      and can_mean(sum.stated, tallies[at].total, candidate)
+      and tallies[at].entries.size == sum.terms.size
+      and every index, term in sum.terms {
+        value = term.signed(tallies[at].entries[index])
+        match term.source {
+          :own(entry) => can_mean(entry, value, candidate)
+          :stated_by(earlier) => earlier < at and tallies[earlier].total == value
+        }
+      }
   }
 }
 
-// What a candidate makes of one list.
+spec fn comes_out(sums: [Sum], candidate: Usage) -> Bool {
+  any tallies: List<Tally> { is_solution(tallies, sums, candidate) }
+}
+
+// What a candidate makes of one sum.
 pub type Finding =
   | exact(Tally)
   | off(nearest: Tally)
-  | unreadable(Entry)  // The candidate breaks a condition that this phrase needs.
-
-spec fn shows_exact(finding: Finding, account: Account, candidate: Usage) -> Bool {
-  finding is :exact(counted) and is_tally_of(counted, account, candidate) and counted.adds_up()
-}
+  // The candidate breaks a condition that this phrase needs. Another sum may still count the stated
+  // amount.
+  | unreadable(Entry, counted_as: Fraction?)
 
 // The entry's values under the candidate. Two readings may have the same one.
 pub fn values_of(entry: Entry, candidate: Usage) -> List<Fraction> {
@@ -52,70 +56,119 @@ pub fn values_of(entry: Entry, candidate: Usage) -> List<Fraction> {
   settled.map(each => each.amount)
 }
 
-fn examine(account: Account, candidate: Usage) -> Finding {
-  claim if result is :exact(_) { shows_exact(result, account, candidate) }
-  claim if comes_out(account, candidate) { result is :exact(_) }
+// The best that a candidate can make of one sum, before the sum that counts it has chosen.
+type Outlook = nearest(Tallies) | unreadable(Entry)
 
+// The values that a sum may take for this term. `outlooks` are those of the sums before it.
+fn term_values(term: Term, sums: [Sum], outlooks: [Outlook], candidate: Usage) -> List<Fraction> {
+  match term.source {
+    :own(entry) => values_of(entry, candidate)
+    :stated_by(earlier) => match outlooks[earlier] {
+      :nearest(tallies) => tallies.map(each => each.total)
+      :unreadable(_) => values_of(sums[earlier].stated, candidate)
+    }
+  }
+}
+
+fn examine(sum: Sum, sums: [Sum], outlooks: [Outlook], candidate: Usage) -> Outlook {
   var entries = List<Choices>()
-  for at, term in account.terms {
-    invariant entries.size == at
-    invariant every done in 0..at {
-      every value: Fraction {
-        if can_mean(account.terms[done].entry, value, candidate) {
-          entries[done].has(account.terms[done].signed(value))
-        }
+  for term in sum.terms {
+    values = term_values(term, sums, outlooks, candidate)
+    if values.is_empty() {
+      return match term.source {
+        :own(entry) => :unreadable(entry)
+        :stated_by(earlier) => :unreadable(sums[earlier].stated)
       }
     }
 
-    values = values_of(term.entry, candidate)
-    if values.is_empty() { return :unreadable(term.entry) }
     entries.push(values.map(value => term.signed(value)))
   }
 
-  totals = values_of(account.total, candidate)
-  if totals.is_empty() { return :unreadable(account.total) }
-  counted = tally.closest(entries, totals)[0]
-  if counted.is_exact() { :exact(counted) } else { :off(counted) }
+  totals = values_of(sum.stated, candidate)
+  if totals.is_empty() { return :unreadable(sum.stated) }
+  :nearest(tally.closest(entries, totals))
+}
+
+// A sum passes on only the values that are left to its stated amount, so the work doesn't multiply
+// along a chain.
+fn examine_all(sums: [Sum], candidate: Usage) -> List<Outlook> {
+  var outlooks = List<Outlook>()
+  for sum in sums { outlooks.push(examine(sum, sums, outlooks, candidate)) }
+  outlooks
+}
+
+fn pick(tallies: Tallies, counted_as: Fraction?) -> Size {
+  value = counted_as else return 0
+  tallies.find_where(each => each.total == value) else panic("only an offered value is counted")
+}
+
+// The value at which each sum's stated amount is counted, if it is. The last sum chooses first,
+// since its choice binds the sums that it counts.
+fn counted_values(sums: [Sum], outlooks: [Outlook]) -> List<Fraction?> {
+  var counted_as: List<Fraction?> = List.filled(sums.size, none)
+  for at, sum in reverse sums {
+    :nearest(tallies) = outlooks[at] else continue
+    counted = tallies[pick(tallies, counted_as[at])]
+    for index, term in sum.terms {
+      :stated_by(earlier) = term.source else continue
+      if counted_as[earlier] is not none { panic("a stated amount is counted only once") }
+      counted_as[earlier] = term.signed(counted.entries[index])
+    }
+  }
+
+  counted_as
+}
+
+fn Outlook.finding(self, counted_as: Fraction?) -> Finding {
+  match self {
+    :unreadable(entry) => :unreadable(entry, counted_as)
+    :nearest(tallies) => {
+      counted = tallies[pick(tallies, counted_as)]
+      if counted.is_exact() { :exact(counted) } else { :off(counted) }
+    }
+  }
 }
 
 pub type Trial {
   pub readonly candidate: Usage,
-  pub readonly findings: List<Finding>,  // One for each list.
+  pub readonly findings: List<Finding>,  // One for each sum.
   pub readonly is_accepted: Bool,
 }
 
-pub spec fn Trial.shows_every_total(self, lists: [Account]) -> Bool {
-  @findings.size == lists.size
-    and every at in 0..lists.size { shows_exact(@findings[at], lists[at], @candidate) }
+pub spec fn Trial.shows_every_total(self, sums: [Sum]) -> Bool {
+  tallies = @findings.filter_map(finding => if finding is :exact(counted) { counted } else { none })
+  @findings.size == sums.size and is_solution(tallies, sums, @candidate)
 }
 
-fn try_candidate(lists: [Account], candidate: Usage) -> Trial {
+fn try_candidate(sums: [Sum], candidate: Usage) -> Trial {
   claim result.candidate == candidate
-  claim result.is_accepted == result.shows_every_total(lists)
-  claim if lists.all(account => comes_out(account, candidate)) { result.is_accepted }
+  claim result.is_accepted == result.shows_every_total(sums)
+  claim if comes_out(sums, candidate) { result.is_accepted }
 
-  findings = lists.map(account => examine(account, candidate))
+  outlooks = examine_all(sums, candidate)
+  counted_as = counted_values(sums, outlooks)
+  findings = List.filled_by(sums.size, at => outlooks[at].finding(counted_as[at]))
   Trial { candidate, findings, is_accepted: findings.all(finding => finding is :exact(_)) }
 }
 
-// Whether some reading in the list assumes a meaning for the word that's defined on this line.
-spec fn depends_on(account: Account, line: Int) -> Bool {
-  any entry in account.phrases() {
+// Whether some reading in the sum assumes a meaning for the word that's defined on this line.
+spec fn depends_on(sum: Sum, line: Int) -> Bool {
+  any entry in sum.phrases() {
     any each in entry.possibilities { each.usage.meanings.any(meaning => meaning.line == line) }
   }
 }
 
 // The defining lines of the words whose meaning matters to some phrase.
-fn words_in_question(lists: [Account]) -> Set<Int> {
-  claim every account in lists {
+fn words_in_question(sums: [Sum]) -> Set<Int> {
+  claim every sum in sums {
     every line: Int {
-      if depends_on(account, line) { result.has(line) }
+      if depends_on(sum, line) { result.has(line) }
     }
   }
 
   var lines = Set<Int>()
-  for account in lists {
-    for entry in account.phrases() {
+  for sum in sums {
+    for entry in sum.phrases() {
       for each in entry.possibilities {
         lines.extend(each.usage.meanings.map(meaning => meaning.line))
       }
@@ -127,10 +180,10 @@ fn words_in_question(lists: [Account]) -> Set<Int> {
 
 // Whether each candidate settles every word that the text depends on, and each way to understand
 // all of the words includes a candidate.
-spec fn are_all_candidates(found: [Usage], words: [Word], lists: [Account]) -> Bool {
+spec fn are_all_candidates(found: [Usage], words: [Word], sums: [Sum]) -> Bool {
   (every candidate in found {
     every word in words {
-      if lists.any(account => depends_on(account, word.line)) { word.is_settled_by(candidate) }
+      if sums.any(sum => depends_on(sum, word.line)) { word.is_settled_by(candidate) }
     }
   })
     and every meant: Usage {
@@ -140,10 +193,10 @@ spec fn are_all_candidates(found: [Usage], words: [Word], lists: [Account]) -> B
     }
 }
 
-fn candidates(system: Grammar, lists: [Account]) -> List<Usage> {
-  claim if succeeds { are_all_candidates(result, system.words(), lists) }
+fn candidates(system: Grammar, sums: [Sum]) -> List<Usage> {
+  claim if succeeds { are_all_candidates(result, system.words(), sums) }
 
-  in_question = words_in_question(lists)
+  in_question = words_in_question(sums)
 
   // Every value of an unused word would be accepted, on no evidence.
   for word in system.words() {
@@ -159,24 +212,24 @@ fn candidates(system: Grammar, lists: [Account]) -> List<Usage> {
 }
 
 // Returns a trial for each combination of meanings of the words that the text depends on.
-pub fn trials(system: Grammar, lists: [Account]) -> List<Trial> {
+pub fn trials(system: Grammar, sums: [Sum]) -> List<Trial> {
   // A disputed value is accepted only if every supplied total comes out exactly.
   claim if succeeds {
     every trial in result {
-      if trial.is_accepted { trial.shows_every_total(lists) }
+      if trial.is_accepted { trial.shows_every_total(sums) }
     }
   }
 
   // A value that makes every total come out is never rejected, and none is left untried.
   claim if succeeds {
     every trial in result {
-      if lists.all(account => comes_out(account, trial.candidate)) { trial.is_accepted }
+      if comes_out(sums, trial.candidate) { trial.is_accepted }
     }
   }
 
   claim if succeeds {
-    are_all_candidates(result.map(trial => trial.candidate), system.words(), lists)
+    are_all_candidates(result.map(trial => trial.candidate), system.words(), sums)
   }
 
-  candidates(system, lists).map(candidate => try_candidate(lists, candidate))
+  candidates(system, sums).map(candidate => try_candidate(sums, candidate))
 }

@@ -39,10 +39,15 @@ test "errors in two lists don't cancel, and a half isn't rounded away" {
 }
 
 test "a value isn't accepted by adding up a subtotal that contradicts it" {
-  expect accepted("[a]\na hundred\nsubtotal: 120\n20\ntotal: 240") fails Mistake {
-    place: "text:3",
-    ..,
-  }
+  expect accepted("[a]\na hundred\nsubtotal: 120\n20\ntotal: 240") == []
+  expect accepted("[a]\na hundred\nsubtotal: 120\n20\ntotal: 120") == []
+  expect accepted("[a]\na hundred\nsubtotal: 120\n20\ntotal: 140") == ["hundred = 120"]
+}
+
+test "a subtotal takes the reading that suits the total, if its entries allow either" {
+  twofold = "two less than four score"
+  text = "[a]\n{twofold}\nsubtotal: {twofold}\ntotal: {each(40, 78)}"
+  expect accepted(text) == [""]
 }
 
 test "a deduction is subtracted, and may be all that a word is tested by" {
@@ -74,7 +79,7 @@ test "two disputed words are tried in every combination" {
 test "a candidate under which a phrase has no reading is rejected" {
   [short, long] =
     trials_of("scores", "[a]\na hundred and five score and ten\ntotal: 210") else panic("two")
-  expect short.findings is [:unreadable(_)] and not short.is_accepted
+  expect short.findings is [:unreadable(_, _)] and not short.is_accepted
   expect long.findings is [:off(_)]
 }
 

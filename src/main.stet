@@ -138,9 +138,9 @@ fn test_text(system_file: cli.File, text_file: cli.File, lets: [Line]) -> Bool {
 
   document = accounts.parse(text_file.text(), io.read_text(text_file.path()))
   counting = load_system(system_file, lets, text_lets: document.lets)
-  lists = document.read(counting)
-  trials = dispute.trials(counting, lists)
-  print(verdict.report(lists, trials))
+  sums = document.read(counting)
+  trials = dispute.trials(counting, sums)
+  print(verdict.report(sums, trials))
   trials.any(trial => trial.is_accepted)
 }
 

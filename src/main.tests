@@ -447,3 +447,104 @@ test "a deduction is shown at its own value, and may take a sum below zero" with
       """)
   })
 }
+
+const short_scores = """
+  [digit]
+  two = 2
+  four = 4
+  [unit]
+  score = 20
+  [group]
+  <digit> <unit> = digit * unit
+  [short]
+  <a:digit> less than <b:digit> = b - a
+  [number]
+  <digit>
+  <group>
+  <digit> less than <group> = group - digit
+  <short> <unit> = short * unit
+  """
+
+fn test_of(system: Str, text: Str) -> CommandResult {
+  write_file("s.txt", system)
+  write_file("t.txt", text)
+  run_command("test s.txt t.txt")
+}
+
+test "a slip in a subtotal is reported once, where it was made" with scenarios {
+  with_samples(() => {
+    text = """
+      [Barley]
+      total: 50
+      Lessingham: two score
+      four
+      folio 1: Sub-total: 44
+      the barn: 1 1/2
+      the mice: Less: four
+      subtotal: 6
+      """
+    expect test_of(short_scores, text) == rejects("""
+      the text as written: doesn't fit
+        Barley, subtotal on line 5: adds up to 44, as stated
+        Barley, subtotal on line 8: adds up to -2 1/2, which is 8 1/2 short of the stated 6
+        Barley: adds up to 50, as stated
+      """)
+    expect test_of(short_scores, "[Cod]\ntwo\nsubtotal: two\nsubtotal: two\ntotal: two")
+      == complains(2, "t.txt:4: this subtotal has no entries to add up")
+  })
+}
+
+test "a subtotal can't be checked as one reading and counted as another" with scenarios {
+  with_samples(() => {
+    text = """
+      [Cod]
+      the Peter: two score
+      subtotal: two less than four score
+      the Anne: two
+      total: four score
+      """
+    expect test_of(short_scores, text) == rejects("""
+      the text as written: doesn't fit
+        Cod, subtotal on line 3: adds up to 40, as stated
+          taking "two less than four score" on line 3 as 40
+        Cod: adds up to 42, which is 38 short of the stated 80
+      """)
+  })
+}
+
+test "of two readings that are as near, a subtotal takes the one that suits the total"
+    with scenarios {
+  with_samples(() => {
+    (total, gap) = each((40, "19 over"), (78, "19 short of"))
+    expect test_of(short_scores, "[Cod]\n59\nsubtotal: two less than four score\ntotal: {total}")
+      == rejects("""
+        the text as written: doesn't fit
+          Cod, subtotal on line 3: adds up to 59, which is {gap} the stated {total}
+            taking "two less than four score" on line 3 as {total}
+          Cod: adds up to {total}, as stated
+        """)
+  })
+}
+
+test "a subtotal is still counted if one of its entries has no reading" with scenarios {
+  with_samples(() => {
+    text = """
+      let hundred = 100 or 120
+      [Cod]
+      a hundred and five score and ten
+      subtotal: two less than four score
+      total: 78
+      """
+    expect test_of(samples.system_text("scores"), text) == rejects("""
+      hundred = 100: doesn't fit
+        Cod, subtotal on line 4: "a hundred and five score and ten" on line 3 has no reading
+          taking "two less than four score" on line 4 as 78
+        Cod: adds up to 78, as stated
+
+      hundred = 120: doesn't fit
+        Cod, subtotal on line 4: adds up to 230, which is 152 over the stated 78
+          taking "two less than four score" on line 4 as 78
+        Cod: adds up to 78, as stated
+      """)
+  })
+}

@@ -1,36 +1,44 @@
 // Reports how each candidate fared against a text.
-import ./accounts { Account, Entry }
+import ./accounts { Entry, Sum }
 import ./dispute { Finding, Trial }
 import ./fraction { Fraction }
 import ./tally { Tally }
 import ./usage { Usage }
 
-fn choice_made(entry: Entry, value: Fraction, candidate: Usage) -> Text? {
-  if dispute.values_of(entry, candidate).all(other => other == value) { return none }
-  "    taking \"{entry.phrase}\" on line {entry.line} as {value}"
+fn choice_made(entry: Entry, value: Fraction, candidate: Usage) -> List<Text> {
+  if dispute.values_of(entry, candidate).all(other => other == value) { return [] }
+  ["    taking \"{entry.phrase}\" on line {entry.line} as {value}"]
 }
 
-// Says which reading was taken for each phrase that the candidate leaves ambiguous.
-fn choices_made(account: Account, counted: Tally, candidate: Usage) -> List<Text> {
+// Says which reading was taken for each phrase that the candidate leaves ambiguous. A stated amount
+// is left to the sum that states it.
+fn choices_made(sum: Sum, counted: Tally, candidate: Usage) -> List<Text> {
   var lines = List<Text>()
-  for at, term in account.terms {
-    value = term.signed(counted.entries[at])
-    if choice_made(term.entry, value, candidate) is some(line) { lines.push(line) }
+  for at, term in sum.terms {
+    :own(entry) = term.source else continue
+    lines.append(choice_made(entry, term.signed(counted.entries[at]), candidate))
   }
 
-  if choice_made(account.total, counted.total, candidate) is some(line) { lines.push(line) }
-  lines
+  lines + choice_made(sum.stated, counted.total, candidate)
 }
 
-fn describe(account: Account, finding: Finding, candidate: Usage) -> List<Text> {
+fn describe(sum: Sum, finding: Finding, candidate: Usage) -> List<Text> {
   (outcome, choices) = match finding {
     :exact(counted) =>
-      ("adds up to {counted.total}, as stated", choices_made(account, counted, candidate))
-    :off(counted) => (discrepancy(counted), choices_made(account, counted, candidate))
-    :unreadable(entry) => ("\"{entry.phrase}\" on line {entry.line} has no reading", List<Text>())
+      ("adds up to {counted.total}, as stated", choices_made(sum, counted, candidate))
+    :off(counted) => (discrepancy(counted), choices_made(sum, counted, candidate))
+    :unreadable(entry, counted_as) => (
+      "\"{entry.phrase}\" on line {entry.line} has no reading",
+      if counted_as is some(value) {
+        choice_made(sum.stated, value, candidate)
+      } else {
+        List<Text>()
+      },
+    )
   }
 
-  ["  {account.title}: {outcome}"] + choices
+  place = if sum.is_subtotal { ", subtotal on line {sum.stated.line}" } else { "" }
+  ["  {sum.title}{place}: {outcome}"] + choices
 }
 
 fn discrepancy(counted: Tally) -> Text {
@@ -45,7 +53,7 @@ fn name_of(trial: Trial) -> Text {
 
 fn acceptance(trial: Trial) -> Text { "Accepted: {name_of(trial)}" }
 
-pub fn report(lists: [Account], trials: [Trial]) -> List<Text> {
+pub fn report(sums: [Sum], trials: [Trial]) -> List<Text> {
   // Its last paragraph names every accepted candidate, and no other.
   spec fitting = trials.filter(trial => trial.is_accepted)
   claim if fitting.size > 0 {
@@ -59,8 +67,8 @@ pub fn report(lists: [Account], trials: [Trial]) -> List<Text> {
     invariant done == 0 or lines.last() == ""
 
     lines.push("{name_of(trial)}: {if trial.is_accepted { "fits" } else { "doesn't fit" }}")
-    for at, account in lists {
-      lines.append(describe(account, trial.findings[at], trial.candidate))
+    for at, sum in sums {
+      lines.append(describe(sum, trial.findings[at], trial.candidate))
     }
 
     lines.push("")
