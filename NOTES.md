@@ -63,8 +63,8 @@
   doesn't interrupt those entries.
 - A name has to match exactly one list above its own, and a list can be carried only once. A name
   can't be a total or a subtotal.
-- Brackets may nest in a name, and a label may have its own, as in "folio 2: [torn]: [Rents]". If the
-  system can read the brackets as a phrase, they're a name only if a list above has that heading.
+- Brackets may nest in a name, and a label may have its own, as in "folio 2: [torn]: [Rents]". Brackets
+  that the system can read as a phrase are that phrase, and not a name.
 - A colon with no space after it doesn't end a label if it's between digits, as in "2:13:4", or if
   the system spells anything with a colon. A line that can be read with its label ending in two
   places is a mistake. A hyphen settles it, as in "twa:-hund".

@@ -76,14 +76,37 @@ fn labels(text: Str) -> List<Text> {
   before.split(':').map(label => letters.key(unicode.trim(label)))
 }
 
-fn is_total(line: Line) -> Bool { labels(line.text).any(label => label == "total") }
+// The brackets that end a line such as "folio 2: [torn]: [Rents: [sic]]", from after its last
+// label.
+fn bracketed(line: Line) -> Str? {
+  if not line.text.ends_with("]") { return none }
+  var found: Str? = none, rest = line.text[..]
+  while rest.cut(':') is (_, some(after)) {
+    rest = unicode.trim(after)
+    if rest.starts_with("[") and (found is none or rest.count("[") >= rest.count("]")) {
+      found = rest
+    }
+  }
 
-fn is_subtotal(line: Line) -> Bool { labels(line.text).any(label => means_subtotal(label)) }
+  found
+}
+
+// A list's name may have colons, and "total" too.
+fn labels_outside_brackets(line: Line) -> List<Text> {
+  labels(line.text.trim_suffix(bracketed(line) else ""))
+}
+
+fn is_total(line: Line) -> Bool { labels_outside_brackets(line).any(label => label == "total") }
+
+fn is_subtotal(line: Line) -> Bool {
+  labels_outside_brackets(line).any(label => means_subtotal(label))
+}
+
 fn means_subtotal(label: Str) -> Bool { label is "subtotal" | "sub total" }
 
 // Adding up a "page total" would count its entries twice, and leave it unchecked.
 fn resembles_total(line: Line) -> Bool {
-  labels(line.text).any(label => label.contains("total") and not means_subtotal(label))
+  labels_outside_brackets(line).any(label => label.contains("total") and not means_subtotal(label))
 }
 
 // The phrase is cut off first, since it may have "less" and a colon of its own.
@@ -159,10 +182,40 @@ fn read_entry(system: Grammar, line: Line) -> Entry {
   }
 }
 
+// The "[Name]" that the line has in place of a phrase. Brackets that the system reads are a phrase.
+fn carried_name(system: Grammar, line: Line) -> Str? {
+  name = try bracketed(line)
+  is_phrase =
+    possible_phrases(system, line).any(each => read_phrase(system, line, each) is not none)
+  if is_phrase { none } else { name }
+}
+
+// The lists above the one that's being read. Each is known by its total's position among the sums.
+type Above {
+  totals: Map<Text, List<Size>> = Map(),  // By the key of the heading.
+  carrying_lines: Map<Size, Int> = Map(),
+}
+
+fn Above.carry(edit self, line: Line, name: Str) -> Size {
+  key = letters.key(unicode.trim(name[1..name.size - 1]))
+  totals = @totals.get(key) else fail line.mistake("there's no list {name} above this one")
+  [total] = totals else fail line.mistake("there's more than one list {name} above this one")
+  if @carrying_lines.get(total) is some(earlier) {
+    fail line.mistake("{name} is already carried on line {earlier}")
+  }
+
+  @carrying_lines[total] = line.number
+  total
+}
+
 spec fn Term.is_read_from(self, line: Line, system: Grammar) -> Bool {
-  @source is :own(entry)
-    and entry.is_read_from(line, system)
-    and @is_deducted == is_deduction(line, entry.phrase)
+  match @source {
+    :own(entry) => carried_name(system, line) is none
+      and entry.is_read_from(line, system)
+      and @is_deducted == is_deduction(line, entry.phrase)
+    :stated_by(_) =>
+      carried_name(system, line) is some(name) and @is_deducted == is_deduction(line, name)
+  }
 }
 
 spec fn are_terms_of(terms: [Term], lines: [Line], system: Grammar) -> Bool {
@@ -170,18 +223,36 @@ spec fn are_terms_of(terms: [Term], lines: [Line], system: Grammar) -> Bool {
     and every at in 0..lines.size { terms[at].is_read_from(lines[at], system) }
 }
 
-fn read_term(system: Grammar, line: Line) -> Term {
+fn read_term(system: Grammar, line: Line, edit above: Above) -> Term {
   claim if succeeds { result.is_read_from(line, system) }
+
+  if carried_name(system, line) is some(name) {
+    return Term {
+      is_deducted: is_deduction(line, name),
+      source: :stated_by(above.carry(line, name)),
+    }
+  }
 
   entry = read_entry(system, line)
   Term { is_deducted: is_deduction(line, entry.phrase), source: :own(entry) }
 }
 
+fn read_terms(system: Grammar, lines: [Line], edit above: Above) -> List<Term> {
+  claim if succeeds { are_terms_of(result, lines, system) }
+
+  var terms = List<Term>()
+  for line in lines { terms.push(read_term(system, line, edit above)) }
+  terms
+}
+
 fn check_roles(system: Grammar, line: Line) {
   if not is_total(line) and not is_subtotal(line) { return }
+  if carried_name(system, line) is some(name) {
+    fail line.mistake("a total or a subtotal needs a phrase, so carry {name} as an entry")
+  }
 
   // The line is read only if it might be a deduction.
-  is_deducted = is_deduction(line, "") and read_term(system, line).is_deducted
+  is_deducted = is_deduction(line, "") and is_deduction(line, read_entry(system, line).phrase)
   if is_deducted or (is_total(line) and is_subtotal(line)) {
     fail line.mistake("a line can have only one of the roles total, subtotal and less")
   }
@@ -212,7 +283,7 @@ spec fn are_sums_of(sums: [Sum], start: Int, section: Section, system: Grammar) 
 }
 
 // Returns the list's subtotals and then its total. The lists above it have `start` sums.
-fn read_list(system: Grammar, section: Section, start: Size) -> List<Sum> {
+fn read_list(system: Grammar, section: Section, start: Size, edit above: Above) -> List<Sum> {
   claim if succeeds { are_sums_of(result, start, section, system) }
 
   for line in section.lines { check_roles(system, line) }
@@ -234,7 +305,7 @@ fn read_list(system: Grammar, section: Section, start: Size) -> List<Sum> {
   runs = others.split_where(line => is_subtotal(line))
   var sums = List<Sum>(), counted = List<Term>()
   for at, subtotal in subtotals {
-    terms = runs[at].map(line => read_term(system, line))
+    terms = read_terms(system, runs[at], edit above)
     if terms.is_empty() {
       fail subtotal.mistake("this subtotal has no entries to add up")
     }
@@ -244,7 +315,7 @@ fn read_list(system: Grammar, section: Section, start: Size) -> List<Sum> {
     counted.push(Term { source: :stated_by(start + at) })
   }
 
-  counted.append(runs[subtotals.size].map(line => read_term(system, line)))
+  counted.append(read_terms(system, runs[subtotals.size], edit above))
   stated = read_entry(system, total)
   sums.push(Sum { title: section.name, is_subtotal: false, terms: counted, stated })
   sums
@@ -267,7 +338,11 @@ pub spec fn Document.reads_as(self, sums: [Sum], system: Grammar) -> Bool {
 pub fn Document.read(self, system: Grammar) -> List<Sum> {
   claim if succeeds { @reads_as(result, system) }
 
-  var sums = List<Sum>()
-  for section in @sections { sums.append(read_list(system, section, sums.size)) }
+  var sums = List<Sum>(), above = Above {}
+  for section in @sections {
+    sums.append(read_list(system, section, sums.size, edit above))
+    above.totals.get_or_insert(letters.key(section.name), []).push(sums.size - 1)
+  }
+
   sums
 }

@@ -139,3 +139,50 @@ expect summary(
 
 expect summary("[A]\n1\nsubtotal: 1") == `f:1: [A] needs exactly one line "total: PHRASE"`
 expect summary("[A]\n1\ngrand total: total: 1") == "A: 1 = 1"
+
+test "a name stands for a list's total, whatever is in its brackets" {
+  (heading, name) = each(
+    ("Long Acre", " long-ACRE "),
+    ("Én", "e\u{301}n"),
+    ("Folio 1: total: cod", "folio-1: Total: cod"),
+    ("less: subtotal: two", "less: subtotal: two"),
+    ("Rents: [sic]", "Rents: [sic]"),
+  )
+  (label, sign) = each(("cod: ", ""), ("cod:", ""), ("f: [torn]: less: ", "-"))
+  text = "[{heading}]\n1\nsubtotal: 2\ntotal: 3\n[B]\n{label}[{name}]\ntotal: 4"
+  expect summary(text) == "{heading}: 1 = 2; {heading}: #0 = 3; B: {sign}#1 = 4"
+}
+
+expect summary("[a]b]\n1\ntotal: 1\n[B]\nx: [a]b]\ntotal: 1") == "a]b: 1 = 1; B: #0 = 1"
+
+// A list isn't above itself, so it may share its heading with the one that it carries.
+expect summary("[A]\n1\ntotal: 1\n[A]\nx: [A]\nsubtotal: 2\ntotal: 3\n[B]\n4\ntotal: 4")
+  == "A: 1 = 1; A: #0 = 2; A: #1 = 3; B: 4 = 4"
+
+test "mistakes in carrying" {
+  (lines, expected) = each(
+    ("x: [Ling]", "f:11: there's no list [Ling] above this one"),
+    ("x: [Own]", "f:11: there's no list [Own] above this one"),
+    ("x: [Below]", "f:11: there's no list [Below] above this one"),
+    ("x: [LongAcre]", "f:11: there's no list [LongAcre] above this one"),
+    ("x: [Cod]", "f:11: there's more than one list [Cod] above this one"),
+    ("x: [Long Acre]\nless: [long-acre]", "f:12: [long-acre] is already carried on line 11"),
+    ("total: [Cod]", "f:11: a total or a subtotal needs a phrase, so carry [Cod] as an entry"),
+    (
+      "1\nsubtotal: [Cod]",
+      "f:12: a total or a subtotal needs a phrase, so carry [Cod] as an entry",
+    ),
+    ("x: [Long Acre] 2", `f:11: can't read "[Long Acre] 2": nothing fits at "[long acre] 2"`),
+    (
+      "total brought forward: [Long Acre]",
+      `f:11: if this is a total, label it "total" in a list of its own, or else reword its label`,
+    ),
+  )
+  above = ["Cod", "cod", "Long Acre"].map(name => "[{name}]\n1\ntotal: 1\n").join("")
+  expect summary("{above}[Own]\n{lines}\ntotal: 1\n[Below]\n1\ntotal: 1") == expected
+}
+
+test "brackets that the system reads are a phrase" {
+  system = grammar_file.parse("s", "[number]\n[ii] = 2")
+  expect summary_in(system, "[A]\ncod: [ii]\ntotal: [ii]") == "A: 2 = 2"
+}

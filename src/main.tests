@@ -548,3 +548,126 @@ test "a subtotal is still counted if one of its entries has no reading" with sce
       """)
   })
 }
+
+const pence = """
+  [pence unit]
+  d = 1
+  [shilling unit]
+  s = 12 d
+  [pound unit]
+  li = 20 s
+  [mark unit]
+  mark | marks = 2/3 li
+  [count]
+  1..999
+  [pence]
+  <count><pence unit> = count * pence unit
+  [shillings]
+  <count><shilling unit> = count * shilling unit
+  <count><shilling unit> <pence> = count * shilling unit + pence if pence < shilling unit
+  <pence>
+  [number]
+  <count> <pound unit> <shillings> = count * pound unit + shillings if shillings < pound unit
+  <shillings>
+  <count> <mark unit> = count * mark unit
+  <count> <mark unit> <shillings> = count * mark unit + shillings if shillings < mark unit
+  half a <mark unit> = mark unit / 2
+  """
+
+test "test checks a whole account" with scenarios {
+  with_samples(() => {
+    text = """
+      let mark = 128 or 160
+      [Expenses]
+      the thatcher: half a mark
+      total: 6s 8d
+      [Receipts]
+      the mill: 2 marks
+      less tithe: 2s
+      subtotal: 1 li 4s 8d
+      the meadow: 7s 6d
+      less: [Expenses]
+      total: 1 li 5s 6d
+      """
+    expect test_of(pence, text) == prints("""
+      mark = 128: doesn't fit
+        Expenses: adds up to 64, which is 16 short of the stated 80
+        Receipts, subtotal on line 8: adds up to 232, which is 64 short of the stated 296
+        Receipts: adds up to 306, as stated
+
+      mark = 160: fits
+        Expenses: adds up to 80, as stated
+        Receipts, subtotal on line 8: adds up to 296, as stated
+        Receipts: adds up to 306, as stated
+
+      Accepted: mark = 160
+      """)
+  })
+}
+
+test "a carried total's reading is settled by the lists below, and shown once" with scenarios {
+  with_samples(() => {
+    text = """
+      [Folio 1: total catch]
+      the Peter: two less than four score
+      total: two less than four score
+      [Folio 2]
+      brought forward: [folio-1: Total catch]
+      the Anne: two
+      total: four score
+      [Sold]
+      brought forward: [Folio 2]
+      less spoiled: two less than four score
+      total: two score
+      """
+    expect test_of(short_scores, text) == prints("""
+      the text as written: fits
+        Folio 1: total catch: adds up to 78, as stated
+          taking "two less than four score" on line 2 as 78
+          taking "two less than four score" on line 3 as 78
+        Folio 2: adds up to 80, as stated
+        Sold: adds up to 40, as stated
+          taking "two less than four score" on line 10 as 40
+
+      Accepted: the text as written
+      """)
+  })
+}
+
+test "a total with no reading is reported where it's stated and where it's counted" with scenarios {
+  with_samples(() => {
+    text = """
+      let mark = 96 or 160
+      [Rents]
+      the mill: 1 li 1s 8d
+      total: 1 mark 8s 4d
+      [Balance]
+      rents: [Rents]
+      subtotal: 1 li 1s 8d
+      less: 1s 8d
+      total: 20s
+      """
+    expect test_of(pence, text) == prints("""
+      mark = 96: doesn't fit
+        Rents: "1 mark 8s 4d" on line 4 has no reading
+        Balance, subtotal on line 7: "1 mark 8s 4d" on line 4 has no reading
+        Balance: adds up to 240, as stated
+
+      mark = 160: fits
+        Rents: adds up to 260, as stated
+        Balance, subtotal on line 7: adds up to 260, as stated
+        Balance: adds up to 240, as stated
+
+      Accepted: mark = 160
+      """)
+  })
+}
+
+test "a list can't be carried twice" with scenarios {
+  with_samples(() => {
+    text = "[Cod]\ntwo\ntotal: two\n[Spring]\ncod: [Cod]\ntotal: two\n"
+      + "[Year]\nspring: [Spring]\ncod: [Cod]\ntotal: four\n"
+    expect test_of(short_scores, text)
+      == complains(2, "t.txt:9: [Cod] is already carried on line 5")
+  })
+}
