@@ -671,3 +671,11 @@ test "a list can't be carried twice" with scenarios {
       == complains(2, "t.txt:9: [Cod] is already carried on line 5")
   })
 }
+
+test "a sum names the first phrase that it counts with no reading" with scenarios {
+  with_samples(() => {
+    text = "let mark = 96 or 160\n[A]\n1d\ntotal: 1 mark 8s\n"
+      + "[B]\ntotal: 2 marks 8s\na: [A]\n3 marks 8s"
+    expect test_of(pence, text).stdout.contains(`  B: "1 mark 8s" on line 4 has no reading`)
+  })
+}

@@ -18,6 +18,20 @@ grep -q '^999999999999999 1/2 = ' out
 "$PROGRAM" test "$systems/scores.txt" text > out
 [ "$(grep Accepted out)" = 'Accepted: hundred = 120' ]
 
+# A chain of 5,000 lists, each with an ambiguous subtotal and total. Only the last line settles them.
+twofold='two less than four twenties'
+{
+  printf '%s\n' '[Folio 0]' "$twofold" "total: $twofold"
+  for folio in $(seq 5000); do
+    printf '%s\n' "[Folio $folio]" "brought forward: [Folio $((folio - 1))]" "subtotal: $twofold" \
+      "total: $twofold"
+  done
+  printf '%s\n' '[Balance]' 'a hundred' 'less: [Folio 5000]' 'total: 42'
+} > chain
+"$PROGRAM" test "$systems/scores.txt" chain > out
+[ "$(grep Accepted out)" = 'Accepted: hundred = 120' ]
+[ "$(sed -n '/: fits$/,$p' out | grep -c ' as 78$')" -eq 10002 ]
+
 # Ten words can be bracketed in 4,862 ways, and each is shown.
 {
   printf '[level0]\none = 1\n'
