@@ -70,7 +70,13 @@ fn term_values(term: Term, sums: [Sum], outlooks: [Outlook], candidate: Usage) -
   }
 }
 
-fn examine(sum: Sum, sums: [Sum], outlooks: [Outlook], candidate: Usage) -> Outlook {
+fn examine(
+  sum: Sum,
+  is_counted: Bool,
+  sums: [Sum],
+  outlooks: [Outlook],
+  candidate: Usage,
+) -> Outlook {
   var entries = List<Choices>()
   for term in sum.terms {
     values = term_values(term, sums, outlooks, candidate)
@@ -81,19 +87,35 @@ fn examine(sum: Sum, sums: [Sum], outlooks: [Outlook], candidate: Usage) -> Outl
       }
     }
 
-    entries.push(values.map(value => term.signed(value)))
+    entries.push(if term.is_deducted { values.map(value => term.signed(value)) } else { values })
   }
 
   totals = values_of(sum.stated, candidate)
   if totals.is_empty() { return :unreadable(sum.stated) }
-  :nearest(tally.closest(entries, totals))
+  :nearest(tally.closest(entries, totals, needs_each: is_counted))
+}
+
+// The positions of the sums that another counts.
+fn counted_sums(sums: [Sum]) -> Set<Size> {
+  var positions = Set<Size>()
+  for sum in sums {
+    for term in sum.terms {
+      if term.source is :stated_by(earlier) { positions.add(earlier) }
+    }
+  }
+
+  positions
 }
 
 // A sum passes on only the values that are left to its stated amount, so the work doesn't multiply
 // along a chain.
 fn examine_all(sums: [Sum], candidate: Usage) -> List<Outlook> {
+  counted = counted_sums(sums)
   var outlooks = List<Outlook>()
-  for sum in sums { outlooks.push(examine(sum, sums, outlooks, candidate)) }
+  for at, sum in sums {
+    outlooks.push(examine(sum, counted.has(at), sums, outlooks, candidate))
+  }
+
   outlooks
 }
 
@@ -119,11 +141,12 @@ fn counted_values(sums: [Sum], outlooks: [Outlook]) -> List<Fraction?> {
   counted_as
 }
 
-fn Outlook.finding(self, counted_as: Fraction?) -> Finding {
-  match self {
+fn Outlook.finding(take self, counted_as: Fraction?) -> Finding {
+  match take self {
     :unreadable(entry) => :unreadable(entry, counted_as)
     :nearest(tallies) => {
-      counted = tallies[pick(tallies, counted_as)]
+      var choices: List<Tally> = tallies
+      counted = choices.swap_remove(pick(choices, counted_as))
       if counted.is_exact() { :exact(counted) } else { :off(counted) }
     }
   }
@@ -147,7 +170,8 @@ fn try_candidate(sums: [Sum], candidate: Usage) -> Trial {
 
   outlooks = examine_all(sums, candidate)
   counted_as = counted_values(sums, outlooks)
-  findings = List.filled_by(sums.size, at => outlooks[at].finding(counted_as[at]))
+  var findings = List<Finding>()
+  for at, outlook in take outlooks { findings.push(outlook.finding(counted_as[at])) }
   Trial { candidate, findings, is_accepted: findings.all(finding => finding is :exact(_)) }
 }
 

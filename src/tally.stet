@@ -162,11 +162,18 @@ fn nearest_sum(sums: Sums, total: Fraction) -> Approach {
 }
 
 // Returns an approach for each of the totals that are nearest to a sum.
-fn nearest_totals(sums: Sums, totals: Choices) -> List<Approach> {
-  approaches = Set.of(totals).keys().map(total => nearest_sum(sums, total))
-  var least_gap = approaches[0].gap
-  for each in approaches { least_gap = fraction.least(least_gap, each.gap) }
-  approaches.filter(each => not least_gap.is_below(each.gap))
+fn nearest_totals(sums: Sums, totals: Choices, needs_each: Bool) -> List<Approach> {
+  var nearest: List<Approach> = [nearest_sum(sums, totals[0])]
+  for total in totals {
+    if nearest[0].gap.is_zero() and not needs_each { break }
+    if nearest.any(each => each.total == total) { continue }
+    approach = nearest_sum(sums, total)
+    if nearest[0].gap.is_below(approach.gap) { continue }
+    if approach.gap.is_below(nearest[0].gap) { nearest.clear() }
+    nearest.push(approach)
+  }
+
+  nearest
 }
 
 // Returns a value for each entry, such that they make the sum at this position.
@@ -196,8 +203,9 @@ fn trace_back(sums: Sums, position: Size, entries: [Choices]) -> List<Fraction> 
 pub type Tallies = List<Tally> where it.size > 0
 
 // Chooses among the values of ambiguous phrases, to bring the sum as near to the total as it can
-// be. If that leaves the total a choice of values, there's a tally for each.
-pub fn closest(entries: [Choices], totals: Choices) -> Tallies {
+// be. If that leaves the total a choice of values, there's a tally for each. Without `needs_each`,
+// the search stops at the first that's exact.
+pub fn closest(entries: [Choices], totals: Choices, needs_each: Bool = true) -> Tallies {
   claim every found in result {
     are_drawn_from(found.entries, entries) and totals.has(found.total)
   }
@@ -205,11 +213,12 @@ pub fn closest(entries: [Choices], totals: Choices) -> Tallies {
   // If any choice adds up, these all do, and one has its total.
   claim every other: Tally {
     if are_drawn_from(other.entries, entries) and totals.has(other.total) and other.adds_up() {
-      result.all(found => found.adds_up()) and result.any(found => found.total == other.total)
+      result.all(found => found.adds_up())
+        and (not needs_each or result.any(found => found.total == other.total))
     }
   }
 
   sums = reachable_sums(entries)
-  nearest_totals(sums, totals)
+  nearest_totals(sums, totals, needs_each)
     .map(each => Tally { entries: trace_back(sums, each.position, entries), total: each.total })
 }

@@ -17,6 +17,7 @@ test "it gets as close as trying every combination does" (entries: Entries, tota
 
   tallies = closest(entries.map(values => thirds(values)), thirds(totals))
   expect tallies.map(found => found.total) == nearest.map(total => third(total))
+  expect closest(entries.map(values => thirds(values)), thirds(totals), false)[0] == tallies[0]
   for found in tallies {
     expect found.sum().distance(found.total) == third(gap)
     expect found.is_exact() == (gap == 0)
