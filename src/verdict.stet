@@ -1,12 +1,13 @@
 // Reports how each candidate fared against a text.
 import ./accounts { Entry, Sum }
-import ./dispute { Finding, Trial }
+import ./audit { Finding }
+import ./dispute { Trial }
 import ./fraction { Fraction }
 import ./tally { Tally }
 import ./usage { Usage }
 
 fn choice_made(entry: Entry, value: Fraction, candidate: Usage) -> List<Text> {
-  if dispute.values_of(entry, candidate).all(other => other == value) { return [] }
+  if audit.values_of(entry, candidate).all(other => other == value) { return [] }
   ["    taking \"{entry.phrase}\" on line {entry.line} as {value}"]
 }
 
