@@ -27,6 +27,10 @@ pub data Term { source: Source, is_deducted: Bool = false }
 // What the term adds to its sum if its phrase has this value. It also turns that back into the
 // value.
 pub fn Term.signed(self, value: Fraction) -> Fraction {
+  // Other claims are worded with this function, so it has its own.
+  claim result.bottom() == value.bottom()
+    and result.top() == if @is_deducted { -value.top() } else { value.top() }
+
   if @is_deducted { value.negated() } else { value }
 }
 
@@ -36,6 +40,11 @@ pub data Sum { title: Text, is_subtotal: Bool, terms: List<Term>, stated: Entry 
 
 // Its own entries and then its stated amount, so each of a text's phrases belongs to one sum.
 pub fn Sum.phrases(self) -> List<Entry> {
+  claim result.has(@stated)
+  claim every term in @terms {
+    if term.source is :own(entry) { result.has(entry) }
+  }
+
   own = @terms.filter_map(term => if term.source is :own(entry) { entry } else { none })
   own + [@stated]
 }
@@ -160,6 +169,8 @@ spec fn is_readable(phrase: Str, system: Grammar) -> Bool {
 
 // Whether the entry has the line's phrase, and no other place to end the label gives a reading.
 spec fn Entry.is_read_from(self, line: Line, system: Grammar) -> Bool {
+  opaque
+
   phrases = possible_phrases(system, line)
   (any phrase in phrases { @is_reading_of(phrase, system) })
     and every phrase in phrases { phrase == @phrase or not is_readable(phrase, system) }
@@ -219,6 +230,8 @@ spec fn Term.is_read_from(self, line: Line, system: Grammar) -> Bool {
 }
 
 spec fn are_terms_of(terms: [Term], lines: [Line], system: Grammar) -> Bool {
+  opaque
+
   terms.size == lines.size
     and every at in 0..lines.size { terms[at].is_read_from(lines[at], system) }
 }
@@ -241,7 +254,12 @@ fn read_terms(system: Grammar, lines: [Line], edit above: Above) -> List<Term> {
   claim if succeeds { are_terms_of(result, lines, system) }
 
   var terms = List<Term>()
-  for line in lines { terms.push(read_term(system, line, edit above)) }
+  for at, line in lines {
+    invariant are_terms_of(terms, lines[..at], system)
+
+    terms.push(read_term(system, line, edit above))
+  }
+
   terms
 }
 
@@ -262,6 +280,8 @@ fn check_roles(system: Grammar, line: Line) {
 // Each subtotal counts the run of lines above it. The only total counts each subtotal, and then the
 // last run.
 spec fn are_sums_of(sums: [Sum], start: Int, section: Section, system: Grammar) -> Bool {
+  opaque
+
   totals = section.lines.filter(line => is_total(line))
   others = section.lines.filter(line => not is_total(line))
   subtotals = others.filter(line => is_subtotal(line))
@@ -305,6 +325,15 @@ fn read_list(system: Grammar, section: Section, start: Size, edit above: Above) 
   runs = others.split_where(line => is_subtotal(line))
   var sums = List<Sum>(), counted = List<Term>()
   for at, subtotal in subtotals {
+    invariant sums.size == at and counted.size == at
+    invariant every done in 0..at {
+      sums[done].stated.is_read_from(subtotals[done], system)
+        and are_terms_of(sums[done].terms, runs[done], system)
+        and not counted[done].is_deducted
+        and counted[done].source is :stated_by(position)
+        and position == start + done
+    }
+
     terms = read_terms(system, runs[at], edit above)
     if terms.is_empty() {
       fail subtotal.mistake("this subtotal has no entries to add up")
@@ -315,7 +344,11 @@ fn read_list(system: Grammar, section: Section, start: Size, edit above: Above) 
     counted.push(Term { source: :stated_by(start + at) })
   }
 
-  counted.append(read_terms(system, runs[subtotals.size], edit above))
+  rest = read_terms(system, runs[subtotals.size], edit above)
+  spec last_run = rest
+  counted.append(rest)
+  prove counted[subtotals.size..] == last_run
+  prove runs.size == subtotals.size + 1
   stated = read_entry(system, total)
   sums.push(Sum { title: section.name, is_subtotal: false, terms: counted, stated })
   sums
@@ -331,6 +364,14 @@ spec fn are_read_from(sums: [Sum], sections: [Section], system: Grammar) -> Bool
     and are_read_from(sums[..start], sections[..sections.size - 1], system)
 }
 
+proof fn one_more_list(sums: [Sum], added: [Sum], sections: [Section], system: Grammar) {
+  require sections.size > 0, are_read_from(sums, sections[..sections.size - 1], system)
+  require are_sums_of(added, sums.size, sections[sections.size - 1], system)
+  claim are_read_from(sums + added, sections, system)
+
+  prove (sums + added)[sums.size..] == added and (sums + added)[..sums.size] == sums
+}
+
 pub spec fn Document.reads_as(self, sums: [Sum], system: Grammar) -> Bool {
   are_read_from(sums, @sections, system)
 }
@@ -339,8 +380,12 @@ pub fn Document.read(self, system: Grammar) -> List<Sum> {
   claim if succeeds { @reads_as(result, system) }
 
   var sums = List<Sum>(), above = Above {}
-  for section in @sections {
-    sums.append(read_list(system, section, sums.size, edit above))
+  for at, section in @sections {
+    invariant are_read_from(sums, @sections[..at], system)
+
+    added = read_list(system, section, sums.size, edit above)
+    proof one_more_list(sums, added, @sections[..at + 1], system)
+    sums.append(added)
     above.totals.get_or_insert(letters.key(section.name), []).push(sums.size - 1)
   }
 

@@ -1,4 +1,6 @@
 // What one candidate makes of a text's subtotals and totals.
+part audit_proofs
+
 import ./accounts { Entry, Sum, Term }
 import ./fraction { Fraction }
 import ./tally { Choices, Tallies, Tally }
@@ -13,27 +15,6 @@ spec fn can_mean(entry: Entry, value: Fraction, candidate: Usage) -> Bool {
   }
 }
 
-// Whether there's a value for each of the text's phrases, all under the same candidate, with which
-// every sum is exact.
-pub spec fn is_solution(tallies: [Tally], sums: [Sum], candidate: Usage) -> Bool {
-  tallies.size == sums.size and every at, sum in sums {
-    tallies[at].adds_up()
-      and can_mean(sum.stated, tallies[at].total, candidate)
-      and tallies[at].entries.size == sum.terms.size
-      and every index, term in sum.terms {
-        value = term.signed(tallies[at].entries[index])
-        match term.source {
-          :own(entry) => can_mean(entry, value, candidate)
-          :stated_by(earlier) => earlier < at and tallies[earlier].total == value
-        }
-      }
-  }
-}
-
-pub spec fn comes_out(sums: [Sum], candidate: Usage) -> Bool {
-  any tallies: List<Tally> { is_solution(tallies, sums, candidate) }
-}
-
 // What a candidate makes of one sum.
 pub type Finding =
   | exact(Tally)
@@ -41,6 +22,46 @@ pub type Finding =
   // The candidate breaks a condition that this phrase needs. Another sum may still count the stated
   // amount.
   | unreadable(Entry, counted_as: Fraction?)
+
+// The value that the finding gives to its sum's stated amount.
+spec fn Finding.stated(self) -> Fraction? {
+  match self {
+    :exact(counted) | :off(counted) => counted.total
+    :unreadable(_, counted_as) => counted_as
+  }
+}
+
+// Whether the tally has a reading of each of the sum's phrases, and counts each stated amount at
+// the value that it has in the earlier findings.
+spec fn is_tally_of(counted: Tally, sum: Sum, earlier: [Finding], candidate: Usage) -> Bool {
+  counted.entries.size == sum.terms.size
+    and can_mean(sum.stated, counted.total, candidate)
+    and every index, term in sum.terms {
+      value = term.signed(counted.entries[index])
+      match term.source {
+        :own(entry) => can_mean(entry, value, candidate)
+        :stated_by(at) => at < earlier.size and earlier[at].stated() == value
+      }
+    }
+}
+
+// Whether the findings take one reading of each phrase, all under the same candidate.
+pub spec fn are_one_choice(found: [Finding], sums: [Sum], candidate: Usage) -> Bool {
+  found.size == sums.size and every at in 0..sums.size {
+    if found[at] is :exact(counted) | :off(counted) {
+      is_tally_of(counted, sums[at], found[..at], candidate)
+    }
+  }
+}
+
+pub spec fn is_solution(found: [Finding], sums: [Sum], candidate: Usage) -> Bool {
+  are_one_choice(found, sums, candidate)
+    and every finding in found { finding is :exact(counted) and counted.adds_up() }
+}
+
+pub spec fn comes_out(sums: [Sum], candidate: Usage) -> Bool {
+  any found: List<Finding> { is_solution(found, sums, candidate) }
+}
 
 // The entry's values under the candidate. Two readings may have the same one.
 pub fn values_of(entry: Entry, candidate: Usage) -> List<Fraction> {
@@ -59,6 +80,11 @@ type Outlook = nearest(Tallies) | unreadable(Entry)
 
 // The values that a sum may take for this term. `outlooks` are those of the sums before it.
 fn term_values(term: Term, sums: [Sum], outlooks: [Outlook], candidate: Usage) -> List<Fraction> {
+  claim every value in result { can_take(term, value, sums, outlooks, candidate) }
+  claim every value: Fraction {
+    if can_take(term, value, sums, outlooks, candidate) { result.has(value) }
+  }
+
   match term.source {
     :own(entry) => values_of(entry, candidate)
     :stated_by(earlier) => match outlooks[earlier] {
@@ -68,6 +94,19 @@ fn term_values(term: Term, sums: [Sum], outlooks: [Outlook], candidate: Usage) -
   }
 }
 
+fn signed_values(term: Term, take values: Choices) -> Choices {
+  claim every each in result { (old values).has(term.signed(each)) }
+  claim every each: Fraction {
+    if (old values).has(term.signed(each)) { result.has(each) }
+  }
+
+  prove every value: Fraction { value.negated().negated() == value } by {
+    fraction.negates_back(value)
+  }
+
+  if term.is_deducted { values.map(value => term.signed(value)) } else { values }
+}
+
 fn examine(
   sum: Sum,
   is_counted: Bool,
@@ -75,8 +114,16 @@ fn examine(
   outlooks: [Outlook],
   candidate: Usage,
 ) -> Outlook {
+  claim result.is_sound(sum, sums, outlooks, candidate)
+  claim result.is_complete(sum, is_counted, sums, outlooks, candidate)
+
   var entries = List<Choices>()
-  for term in sum.terms {
+  for at, term in sum.terms {
+    invariant entries.size == at
+    invariant every done in 0..at {
+      are_choices_for(entries[done], sum.terms[done], sums, outlooks, candidate)
+    }
+
     values = term_values(term, sums, outlooks, candidate)
     if values.is_empty() {
       return match term.source {
@@ -85,7 +132,7 @@ fn examine(
       }
     }
 
-    entries.push(if term.is_deducted { values.map(value => term.signed(value)) } else { values })
+    entries.push(signed_values(term, values))
   }
 
   totals = values_of(sum.stated, candidate)
@@ -95,6 +142,12 @@ fn examine(
 
 // The positions of the sums that another counts.
 fn counted_sums(sums: [Sum]) -> Set<Size> {
+  claim every sum in sums {
+    every term in sum.terms {
+      if term.source is :stated_by(earlier) { result.has(earlier) }
+    }
+  }
+
   var positions = Set<Size>()
   for sum in sums {
     for term in sum.terms {
@@ -108,16 +161,38 @@ fn counted_sums(sums: [Sum]) -> Set<Size> {
 // A sum passes on only the values that are left to its stated amount, so the work doesn't multiply
 // along a chain.
 fn examine_all(sums: [Sum], candidate: Usage) -> List<Outlook> {
+  claim are_sound(result, sums, candidate)
+  claim if comes_out(sums, candidate) { result.all(outlook => outlook.is_exact()) }
+
   counted = counted_sums(sums)
   var outlooks = List<Outlook>()
   for at, sum in sums {
+    invariant outlooks.size == at
+    invariant every done in 0..at {
+      outlooks[done].is_sound(sums[done], sums, outlooks[..done], candidate)
+    }
+
+    invariant every done in 0..at {
+      outlooks[done].is_complete(sums[done], counted.has(done), sums, outlooks[..done], candidate)
+    }
+
     outlooks.push(examine(sum, counted.has(at), sums, outlooks, candidate))
+  }
+
+  prove every meant: List<Finding> {
+    if is_solution(meant, sums, candidate) { outlooks.all(outlook => outlook.is_exact()) }
+  } by {
+    solution_is_kept(meant, outlooks, counted, sums, candidate, sums.size)
   }
 
   outlooks
 }
 
-fn pick(tallies: Tallies, counted_as: Fraction?) -> Size {
+fn pick(tallies: [Tally], counted_as: Fraction?) -> Size {
+  proved require if counted_as is some(value) { tallies.any(each => each.total == value) }
+  claim result == picked(tallies, counted_as)
+  claim if counted_as is some(value) { result < tallies.size and tallies[result].total == value }
+
   value = counted_as else return 0
   tallies.find_where(each => each.total == value) else panic("only an offered value is counted")
 }
@@ -125,21 +200,42 @@ fn pick(tallies: Tallies, counted_as: Fraction?) -> Size {
 // The value at which each sum's stated amount is counted, if it is. The last sum chooses first,
 // since its choice binds the sums that it counts.
 fn counted_values(sums: [Sum], outlooks: [Outlook]) -> List<Fraction?> {
+  proved require take_offers(outlooks, sums)
+  claim are_offered(result, outlooks)
+  claim every at in 0..sums.size { is_passed_on(result, sums, outlooks, at) }
+
   var counted_as: List<Fraction?> = List.filled(sums.size, none)
   for at, sum in reverse sums {
+    invariant are_offered(counted_as, outlooks)
+    invariant every done in at..sums.size { is_passed_on(counted_as, sums, outlooks, done) }
+
     :nearest(tallies) = outlooks[at] else continue
-    counted = tallies[pick(tallies, counted_as[at])]
-    for index, term in sum.terms {
-      :stated_by(earlier) = term.source else continue
-      if counted_as[earlier] is not none { panic("a stated amount is counted only once") }
-      counted_as[earlier] = term.signed(counted.entries[index])
-    }
+    pass_on(edit counted_as, sum, tallies[pick(tallies, counted_as[at])])
   }
 
   counted_as
 }
 
+fn pass_on(edit counted_as: List<Fraction?>, sum: Sum, counted: Tally) {
+  claim counted_as.size == (old counted_as).size and has_values_of(counted_as, sum, counted)
+  claim every at, before in old counted_as {
+    counted_as[at] == before
+      or (before is none and any index, term in sum.terms {
+        term.source == :stated_by(at) and counted_as[at] == term.signed(counted.entries[index])
+      })
+  }
+
+  for index, term in sum.terms {
+    :stated_by(earlier) = term.source else continue
+    if counted_as[earlier] is not none { panic("a stated amount is counted only once") }
+    counted_as[earlier] = term.signed(counted.entries[index])
+  }
+}
+
 fn Outlook.finding(take self, counted_as: Fraction?) -> Finding {
+  proved require @allows(counted_as)
+  claim result.is_from(old self, counted_as)
+
   match take self {
     :unreadable(entry) => :unreadable(entry, counted_as)
     :nearest(tallies) => {
@@ -152,9 +248,24 @@ fn Outlook.finding(take self, counted_as: Fraction?) -> Finding {
 
 // Returns a finding for each sum, all from one choice of readings.
 pub fn findings(sums: [Sum], candidate: Usage) -> List<Finding> {
+  claim are_one_choice(result, sums, candidate)
+  claim every finding in result {
+    if finding is :exact(counted) { counted.adds_up() }
+  }
+
+  claim if comes_out(sums, candidate) { result.all(finding => finding is :exact(_)) }
+
   outlooks = examine_all(sums, candidate)
+  spec examined = outlooks
   counted_as = counted_values(sums, outlooks)
   var found = List<Finding>()
-  for at, outlook in take outlooks { found.push(outlook.finding(counted_as[at])) }
+  for at, outlook in take outlooks {
+    invariant found.size == at
+    invariant every done in 0..at { found[done].is_from(examined[done], counted_as[done]) }
+
+    found.push(outlook.finding(counted_as[at]))
+  }
+
+  proof choice_is_shared(found, examined, counted_as, sums, candidate)
   found
 }

@@ -12,12 +12,11 @@ pub type Trial {
 }
 
 pub spec fn Trial.shows_every_total(self, sums: [Sum]) -> Bool {
-  tallies = @findings.filter_map(finding => if finding is :exact(counted) { counted } else { none })
-  @findings.size == sums.size and audit.is_solution(tallies, sums, @candidate)
+  audit.is_solution(@findings, sums, @candidate)
 }
 
 fn try_candidate(sums: [Sum], candidate: Usage) -> Trial {
-  claim result.candidate == candidate
+  claim result.candidate == candidate and audit.are_one_choice(result.findings, sums, candidate)
   claim result.is_accepted == result.shows_every_total(sums)
   claim if audit.comes_out(sums, candidate) { result.is_accepted }
 
@@ -41,7 +40,13 @@ fn words_in_question(sums: [Sum]) -> Set<Int> {
   }
 
   var lines = Set<Int>()
-  for sum in sums {
+  for at, sum in sums {
+    invariant every earlier in sums[..at] {
+      every line: Int {
+        if depends_on(earlier, line) { lines.has(line) }
+      }
+    }
+
     for entry in sum.phrases() {
       for each in entry.possibilities {
         lines.extend(each.usage.meanings.map(meaning => meaning.line))
@@ -87,6 +92,12 @@ fn candidates(system: Grammar, sums: [Sum]) -> List<Usage> {
 
 // Returns a trial for each combination of meanings of the words that the text depends on.
 pub fn trials(system: Grammar, sums: [Sum]) -> List<Trial> {
+  // A stated amount has the same value where it's checked and where it's counted, even in a trial
+  // that fails.
+  claim if succeeds {
+    every trial in result { audit.are_one_choice(trial.findings, sums, trial.candidate) }
+  }
+
   // A disputed value is accepted only if every supplied total comes out exactly.
   claim if succeeds {
     every trial in result {

@@ -74,6 +74,12 @@ pub fn Fraction.negated(self) -> Fraction {
   Fraction { numerator: @numerator.neg(), denominator: @denominator }
 }
 
+pub proof fn negates_back(value: Fraction) {
+  claim value.negated().negated() == value
+
+  value.negated().negated().numerator.equals_by_value(value.numerator)
+}
+
 pub fn Fraction.times(self, other: Fraction) -> Fraction {
   claim result.is_ratio(@top() * other.top(), @bottom() * other.bottom())
 
@@ -116,6 +122,8 @@ pub fn greatest(a: Fraction, b: Fraction) -> Fraction {
 }
 
 pub fn Fraction.distance(self, other: Fraction) -> Fraction {
+  claim result.top() >= 0 and result.is_zero() == @is_exactly(other.ratio())
+
   if @is_below(other) { other.minus(self) } else { @minus(other) }
 }
 

@@ -143,18 +143,35 @@ fn first_sum(entries: [Choices]) -> Fraction {
 // How near the sums come to one value of the total, and the position of the first that does.
 type Approach { total: Fraction, position: Size, gap: Fraction }
 
+spec fn has_sum_at(sums: Sums, total: Fraction) -> Bool {
+  opaque
+
+  any sum in sums.keys() { sum.is_exactly(total.ratio()) }
+}
+
+// Whether the gap is zero just when some sum is the total, and then it's the one at this position.
+spec fn Approach.is_among(self, sums: Sums) -> Bool {
+  @position < sums.size
+    and @gap.top() >= 0
+    and @gap.is_zero() == has_sum_at(sums, @total)
+    and @gap.is_zero() == sums.keys()[@position].is_exactly(@total.ratio())
+}
+
 fn nearest_sum(sums: Sums, total: Fraction) -> Approach {
   require sums.size > 0
-  claim result.total == total and result.position < sums.size and result.gap.top() >= 0
-  claim result.gap.is_zero() == sums.keys()[result.position].is_exactly(total.ratio())
-  claim every sum in sums.keys() {
-    if sum.is_exactly(total.ratio()) { result.gap.is_zero() }
-  }
+  claim result.total == total and result.is_among(sums)
 
   var position: Size = 0, least_gap = sums.key_at(0).distance(total)
   for at in 1..sums.size {
+    invariant position < sums.size and least_gap.top() >= 0
+    invariant least_gap.is_zero() == sums.keys()[position].is_exactly(total.ratio())
+    invariant least_gap.is_zero()
+      or every sum in sums.keys()[..at] { not sum.is_exactly(total.ratio()) }
+
     if least_gap.is_zero() { break }
     gap = sums.key_at(at).distance(total)
+    prove gap.is_zero() == sums.keys()[at].is_exactly(total.ratio())
+    proof zero_is_least(gap, least_gap)
     if gap.is_below(least_gap) { (position, least_gap) = (at, gap) }
   }
 
@@ -163,11 +180,34 @@ fn nearest_sum(sums: Sums, total: Fraction) -> Approach {
 
 // Returns an approach for each of the totals that are nearest to a sum.
 fn nearest_totals(sums: Sums, totals: Choices, needs_each: Bool) -> List<Approach> {
+  require sums.size > 0
+  claim result.size > 0
+  claim every each in result { each.is_among(sums) and totals.has(each.total) }
+  claim every total in totals {
+    if has_sum_at(sums, total) {
+      result.all(each => each.gap.is_zero())
+        and (not needs_each or result.any(each => each.total == total))
+    }
+  }
+
   var nearest: List<Approach> = [nearest_sum(sums, totals[0])]
-  for total in totals {
+  for at, total in totals {
+    invariant nearest.size > 0
+    invariant every each in nearest { each.is_among(sums) and totals.has(each.total) }
+    invariant every each in nearest { each.gap.is_zero() == nearest[0].gap.is_zero() }
+    invariant every earlier in totals[..at] {
+      if has_sum_at(sums, earlier) { nearest[0].gap.is_zero() }
+    }
+
+    invariant every earlier in totals[..at] {
+      if has_sum_at(sums, earlier) { nearest.any(each => each.total == earlier) }
+    }
+
     if nearest[0].gap.is_zero() and not needs_each { break }
     if nearest.any(each => each.total == total) { continue }
     approach = nearest_sum(sums, total)
+    prove if approach.gap.is_zero() { not nearest[0].gap.is_below(approach.gap) }
+    prove if nearest[0].gap.is_zero() { not approach.gap.is_below(nearest[0].gap) }
     if nearest[0].gap.is_below(approach.gap) { continue }
     if approach.gap.is_below(nearest[0].gap) { nearest.clear() }
     nearest.push(approach)
@@ -199,6 +239,16 @@ fn trace_back(sums: Sums, position: Size, entries: [Choices]) -> List<Fraction> 
   values
 }
 
+fn tally_of(approach: Approach, sums: Sums, entries: [Choices]) -> Tally {
+  proved require approach.is_among(sums), is_traceable(sums, entries, entries.size)
+  claim are_drawn_from(result.entries, entries) and result.total == approach.total
+  claim result.adds_up() == approach.gap.is_zero()
+
+  found = Tally { entries: trace_back(sums, approach.position, entries), total: approach.total }
+  proof adds_up_by_counts(grid_of(entries), found, sums.keys()[approach.position])
+  found
+}
+
 // Tallies that are equally good, each for a different value of the total.
 pub type Tallies = List<Tally> where it.size > 0
 
@@ -219,6 +269,12 @@ pub fn closest(entries: [Choices], totals: Choices, needs_each: Bool = true) -> 
   }
 
   sums = reachable_sums(entries)
-  nearest_totals(sums, totals, needs_each)
-    .map(each => Tally { entries: trace_back(sums, each.position, entries), total: each.total })
+  nearest = nearest_totals(sums, totals, needs_each)
+  prove every other: Tally {
+    if are_drawn_from(other.entries, entries) and other.adds_up() { has_sum_at(sums, other.total) }
+  } by {
+    total_is_reached(sums, entries, other)
+  }
+
+  nearest.map(each => tally_of(each, sums, entries))
 }

@@ -114,3 +114,8 @@ proof fn total_is_reached(sums: Sums, entries: [Choices], counted: Tally) {
     adds_up_by_counts(grid_of(entries), counted, sums.keys()[at])
   }
 }
+
+proof fn zero_is_least(gap: Fraction, other: Fraction) {
+  require other.top() > 0
+  claim if gap.is_zero() { gap.is_below(other) }
+}
