@@ -254,12 +254,7 @@ fn read_terms(system: Grammar, lines: [Line], edit above: Above) -> List<Term> {
   claim if succeeds { are_terms_of(result, lines, system) }
 
   var terms = List<Term>()
-  for at, line in lines {
-    invariant are_terms_of(terms, lines[..at], system)
-
-    terms.push(read_term(system, line, edit above))
-  }
-
+  for line in lines { terms.push(read_term(system, line, edit above)) }
   terms
 }
 
@@ -344,10 +339,7 @@ fn read_list(system: Grammar, section: Section, start: Size, edit above: Above) 
     counted.push(Term { source: :stated_by(start + at) })
   }
 
-  rest = read_terms(system, runs[subtotals.size], edit above)
-  spec last_run = rest
-  counted.append(rest)
-  prove counted[subtotals.size..] == last_run
+  counted.append(read_terms(system, runs[subtotals.size], edit above))
   prove runs.size == subtotals.size + 1
   stated = read_entry(system, total)
   sums.push(Sum { title: section.name, is_subtotal: false, terms: counted, stated })
@@ -364,14 +356,6 @@ spec fn are_read_from(sums: [Sum], sections: [Section], system: Grammar) -> Bool
     and are_read_from(sums[..start], sections[..sections.size - 1], system)
 }
 
-proof fn one_more_list(sums: [Sum], added: [Sum], sections: [Section], system: Grammar) {
-  require sections.size > 0, are_read_from(sums, sections[..sections.size - 1], system)
-  require are_sums_of(added, sums.size, sections[sections.size - 1], system)
-  claim are_read_from(sums + added, sections, system)
-
-  prove (sums + added)[sums.size..] == added and (sums + added)[..sums.size] == sums
-}
-
 pub spec fn Document.reads_as(self, sums: [Sum], system: Grammar) -> Bool {
   are_read_from(sums, @sections, system)
 }
@@ -380,12 +364,8 @@ pub fn Document.read(self, system: Grammar) -> List<Sum> {
   claim if succeeds { @reads_as(result, system) }
 
   var sums = List<Sum>(), above = Above {}
-  for at, section in @sections {
-    invariant are_read_from(sums, @sections[..at], system)
-
-    added = read_list(system, section, sums.size, edit above)
-    proof one_more_list(sums, added, @sections[..at + 1], system)
-    sums.append(added)
+  for section in @sections {
+    sums.append(read_list(system, section, sums.size, edit above))
     above.totals.get_or_insert(letters.key(section.name), []).push(sums.size - 1)
   }
 

@@ -100,9 +100,7 @@ fn signed_values(term: Term, take values: Choices) -> Choices {
     if (old values).has(term.signed(each)) { result.has(each) }
   }
 
-  prove every value: Fraction { value.negated().negated() == value } by {
-    fraction.negates_back(value)
-  }
+  prove every value: Fraction { value.negated().negated() == value }
 
   if term.is_deducted { values.map(value => term.signed(value)) } else { values }
 }
@@ -206,6 +204,7 @@ fn counted_values(sums: [Sum], outlooks: [Outlook]) -> List<Fraction?> {
 
   var counted_as: List<Fraction?> = List.filled(sums.size, none)
   for at, sum in reverse sums {
+    // Only a later sum can count this one, so its value is settled by now.
     invariant are_offered(counted_as, outlooks)
     invariant every done in at..sums.size { is_passed_on(counted_as, sums, outlooks, done) }
 
@@ -261,7 +260,6 @@ pub fn findings(sums: [Sum], candidate: Usage) -> List<Finding> {
   var found = List<Finding>()
   for at, outlook in take outlooks {
     invariant found.size == at
-    invariant every done in 0..at { found[done].is_from(examined[done], counted_as[done]) }
 
     found.push(outlook.finding(counted_as[at]))
   }

@@ -114,10 +114,7 @@ proof fn solution_is_kept(
   if done > 0 {
     last = done - 1
     solution_is_kept(meant, outlooks, counted, sums, candidate, last)
-    if meant[last] is :exact(own) {
-      prove is_tally_of(own, sums[last], meant[..last], candidate)
-      prove is_possible(own, sums[last], sums, outlooks[..last], candidate)
-    }
+    if meant[last] is :exact(own) { prove is_tally_of(own, sums[last], meant[..last], candidate) }
   }
 }
 

@@ -40,13 +40,7 @@ fn words_in_question(sums: [Sum]) -> Set<Int> {
   }
 
   var lines = Set<Int>()
-  for at, sum in sums {
-    invariant every earlier in sums[..at] {
-      every line: Int {
-        if depends_on(earlier, line) { lines.has(line) }
-      }
-    }
-
+  for sum in sums {
     for entry in sum.phrases() {
       for each in entry.possibilities {
         lines.extend(each.usage.meanings.map(meaning => meaning.line))

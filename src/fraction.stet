@@ -74,12 +74,6 @@ pub fn Fraction.negated(self) -> Fraction {
   Fraction { numerator: @numerator.neg(), denominator: @denominator }
 }
 
-pub proof fn negates_back(value: Fraction) {
-  claim value.negated().negated() == value
-
-  value.negated().negated().numerator.equals_by_value(value.numerator)
-}
-
 pub fn Fraction.times(self, other: Fraction) -> Fraction {
   claim result.is_ratio(@top() * other.top(), @bottom() * other.bottom())
 

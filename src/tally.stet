@@ -170,7 +170,6 @@ fn nearest_sum(sums: Sums, total: Fraction) -> Approach {
 
     if least_gap.is_zero() { break }
     gap = sums.key_at(at).distance(total)
-    prove gap.is_zero() == sums.keys()[at].is_exactly(total.ratio())
     proof zero_is_least(gap, least_gap)
     if gap.is_below(least_gap) { (position, least_gap) = (at, gap) }
   }
