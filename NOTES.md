@@ -12,8 +12,8 @@
 
 1. Every generated phrase reads back to the number it came from.
 2. A phrase with several valid readings shows them all, and each of them once.
-3. A candidate is accepted only if one reading of each phrase makes every subtotal and total exact at
-   once.
+3. A candidate is accepted only if one reading of each phrase makes every subtotal and total exact
+   at once.
 4. A candidate that has such a choice of readings is never rejected.
 5. Nothing is ever rounded, however large the number or small the fraction.
 6. A word means one thing throughout a phrase or a text, and the units that are built on it follow
@@ -63,8 +63,8 @@
   doesn't interrupt those entries.
 - A name has to match exactly one list above its own, and a list can be carried only once. A name
   can't be a total or a subtotal.
-- Brackets may nest in a name, and a label may have its own, as in "folio 2: [torn]: [Rents]". Brackets
-  that the system can read as a phrase are that phrase, and not a name.
+- Brackets may nest in a name, and a label may have its own, as in "folio 2: [torn]: [Rents]".
+  Brackets that the system can read as a phrase are that phrase, and not a name.
 - A colon with no space after it doesn't end a label if it's between digits, as in "2:13:4", or if
   the system spells anything with a colon. A line that can be read with its label ending in two
   places is a mistake. A hyphen settles it, as in "twa:-hund".

@@ -679,3 +679,21 @@ test "a sum names the first phrase that it counts with no reading" with scenario
     expect test_of(pence, text).stdout.contains(`  B: "1 mark 8s" on line 4 has no reading`)
   })
 }
+
+test "the sample account gives the report that README.md shows" with scenarios {
+  with_samples(() => {
+    expect run_command("test sterling.txt manor.txt") == prints("""
+      mark = 128: doesn't fit
+        Expenses: adds up to 64, which is 16 short of the stated 80
+        Receipts, subtotal on line 11: adds up to 232, which is 64 short of the stated 296
+        Receipts: adds up to 306, as stated
+
+      mark = 160: fits
+        Expenses: adds up to 80, as stated
+        Receipts, subtotal on line 11: adds up to 296, as stated
+        Receipts: adds up to 306, as stated
+
+      Accepted: mark = 160
+      """)
+  })
+}

@@ -18,7 +18,7 @@ grep -q '^999999999999999 1/2 = ' out
 "$PROGRAM" test "$systems/scores.txt" text > out
 [ "$(grep Accepted out)" = 'Accepted: hundred = 120' ]
 
-# A chain of 5,000 lists, each with an ambiguous subtotal and total. Only the last line settles them.
+# A chain of 5,000 lists, each with an ambiguous subtotal and total. The last one settles them.
 twofold='two less than four twenties'
 {
   printf '%s\n' '[Folio 0]' "$twofold" "total: $twofold"

@@ -16,3 +16,4 @@ expect_line '└─ dozen = 12' draw "$project/systems/scores.txt" three dozen
 expect_line 'duodeoctoginta' say "$project/systems/latin.txt" 78
 expect_line '  fifty' convert "$project/systems/danish.txt" "$project/systems/english.txt" halvtreds
 expect_line 'Accepted: mark = 160' test "$project/systems/sterling.txt" "$project/texts/rents.txt"
+expect_line 'Accepted: mark = 160' test "$project/systems/sterling.txt" "$project/texts/manor.txt"
