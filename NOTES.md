@@ -2,11 +2,12 @@
 
 ## Open questions
 
-- Where does the "taking" line go for an ambiguous subtotal or carried total, if one of its own
-  entries has no reading? It's put under the sum that it states, below "has no reading", so that the
-  reader can follow the sum that counts it. That sum may take any of its readings.
-- Should "grand total: total: 20" be refused? It has always been taken as the total, and still is.
-  On every other line, a subtotal's too, such a label is a mistake.
+- Should `--words` give `say`'s phrase even where that needs a meaning that the candidate denies?
+  With "hundred = 100 or 120", `say` gives "two hundred" for 240, which is 200 in the paragraph for
+  hundred = 100. Rules 1 and 6 outrank that, so there it's "two hundred and forty".
+- Should `--words` mark a phrase that has other readings too, as in "78 (two less than four score)"?
+  `say` lists them, by rule 2. The report doesn't, since the option may only add phrases, and the
+  figure says which reading is meant, as it does on a "taking" line.
 
 ## Rules that must always hold
 
@@ -22,6 +23,8 @@
 8. Adding a copy of a rule below it, with hyphens for the spaces in its pattern, changes nothing that
    `read`, `draw` or `test` prints.
 9. A stated amount has the same value where it's checked and where it's counted.
+10. `--words` only adds phrases. It changes no figure, no choice of readings, no verdict and no exit
+    code.
 
 ## Other rules that a user would notice
 
@@ -39,7 +42,7 @@
   are all shown, even if they have the same value. The smallest value is first.
 - `say -n` gives each line's spelling as a phrase of its own.
 - A generated phrase reads back even if it has other readings too. A phrase with one value is
-  preferred, and any other value is printed with it.
+  preferred, and `say` and `convert` print any other value with it.
 - `say` looks for a phrase with one value among the first 20 that it finds (or `-n`, if that's more)
   in each search. It first tries to do without the words that have several meanings, and then uses
   them. If a word would get two meanings in one phrase, it searches again under each.
@@ -56,7 +59,7 @@
 - A line may have several labels, and any of them can give its role, as in "folio 2: total: 20".
   Labels and names ignore case and the kind of gap.
 - A line with two of the roles total, subtotal and less is a mistake. So is any other label that has
-  "total" in it, unless the line is the total.
+  "total" in it, unless the line is the total, as "grand total: total: 20" is.
 - A label's first word ends at a space, a hyphen or a comma. So "less-tithe" deducts, and
   "less(tithe)" doesn't. An entry with two such labels is subtracted once.
 - A subtotal needs an entry above it, since the heading or the last subtotal. The total's line
@@ -79,3 +82,9 @@
   or else the nearest. If several are as good, the sum that counts it takes the one that suits it.
 - A sum with several phrases that have no reading names the first that it counts, or else the one
   that it states.
+- If an entry under an ambiguous subtotal or carried total has no reading, the sum that counts that
+  amount may take any of its readings. The "taking" line goes below the "has no reading" line.
+- `--words` gives the phrase that `say` would if it had the text's `let` lines and any `--let`. If
+  that phrase can't mean the amount under a candidate, the search is made again with only the
+  candidate's meanings. If that finds none, the amount keeps just its figures.
+- In a phrase from `--words`, a word that the text doesn't depend on may have any of its meanings.
