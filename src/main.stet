@@ -7,6 +7,7 @@ import ./accounts
 import ./dispute
 import ./drawing
 import ./fraction { Fraction }
+import ./glossary { Glossary }
 import ./grammar { Grammar }
 import ./grammar_file
 import ./reader
@@ -18,8 +19,9 @@ import ./writer
 // Reads and builds number phrases in the counting system that a file describes.
 data Options {
   lets: List<Text>,  // give a word other values, as in "hundred = 100 or 6 score"
+  in_words: Bool,    // with test, give each amount in the system's own words too
   command: Command,
-}
+} where not in_words or command is :test(_, _), "--words can be used only with test"
 
 type Command =
   | read(system: cli.File, phrase: Words)  // list every reading of a phrase
@@ -35,7 +37,10 @@ data Wording {
 
 type Words = List<Text> where it.size > 0
 
-Options is cli.Cli { lets as "--let DEFINITION", command as "COMMAND" }
+Options is cli.Cli {
+  lets as "--let DEFINITION", in_words as "--words", command as "COMMAND"
+}
+
 Wording is cli.Cli { count as "-n --count N" }
 
 // The question was well formed, but the system has no answer to it.
@@ -121,7 +126,7 @@ fn convert(readings: [Frozen<Reading>], target: Grammar, count: writer.Count) {
 }
 
 // Returns whether any candidate was accepted.
-fn test_text(system_file: cli.File, text_file: cli.File, lets: [Line]) -> Bool {
+fn test_text(system_file: cli.File, text_file: cli.File, lets: [Line], in_words: Bool) -> Bool {
   // The whole file is parsed, all of its lists are tried, and all the trials are reported.
   claim before accounts.parse(_, contents) { io.read_text(text_file.path(), _) returned contents }
   claim before dispute.trials(tried_in, tried) {
@@ -129,7 +134,7 @@ fn test_text(system_file: cli.File, text_file: cli.File, lets: [Line]) -> Bool {
   }
 
   claim if succeeds {
-    any verdict.report(reported, found) returned lines {
+    any verdict.report(reported, found, _) returned lines {
       dispute.trials(_, reported) returned found
         and print(lines) called
         and result == found.any(trial => trial.is_accepted)
@@ -140,7 +145,7 @@ fn test_text(system_file: cli.File, text_file: cli.File, lets: [Line]) -> Bool {
   counting = load_system(system_file, lets, text_lets: document.lets)
   sums = document.read(counting)
   trials = dispute.trials(counting, sums)
-  print(verdict.report(sums, trials))
+  print(verdict.report(sums, trials, if in_words { Glossary(counting) } else { none }))
   trials.any(trial => trial.is_accepted)
 }
 
@@ -171,7 +176,7 @@ fn run(options: Options) -> u8 {
     :say(file, words, wording) => say(load_system(file, lets), words, wording.count)
     :convert(from, to, words, wording) =>
       convert(readings_of(load_system(from, lets), words), load_system(to, []), wording.count)
-    :test(file, text) => if not test_text(file, text, lets) { return 1 }
+    :test(file, text) => if not test_text(file, text, lets, options.in_words) { return 1 }
   }
 
   0

@@ -465,10 +465,10 @@ const short_scores = """
   <short> <unit> = short * unit
   """
 
-fn test_of(system: Str, text: Str) -> CommandResult {
+fn test_of(system: Str, text: Str, command: Str = "test s.txt t.txt") -> CommandResult {
   write_file("s.txt", system)
   write_file("t.txt", text)
-  run_command("test s.txt t.txt")
+  run_command(command)
 }
 
 test "a slip in a subtotal is reported once, where it was made" with scenarios {
@@ -695,5 +695,123 @@ test "the sample account gives the report that README.md shows" with scenarios {
 
       Accepted: mark = 160
       """)
+  })
+}
+
+fn words_of(system: Str, text: Str) -> CommandResult {
+  test_of(system, text, "test s.txt t.txt --words")
+}
+
+test "--words gives a phrase for each amount of a subtotal or a total" with scenarios {
+  with_samples(() => {
+    text = """
+      let mark = 128 or 160
+      [Expenses]
+      the thatcher: half a mark
+      total: 6s 8d
+      [Receipts]
+      the mill: 2 marks
+      less tithe: 2s
+      subtotal: 1 li 4s 8d
+      the meadow: 7s 6d
+      less: [Expenses]
+      total: 1 li 5s 6d
+      """
+    expect words_of(pence, text) == prints("""
+      mark = 128: doesn't fit
+        Expenses: adds up to 64 (5s 4d), which is 16 (1s 4d) short of the stated 80 (6s 8d)
+        Receipts, subtotal on line 8: adds up to 232 (19s 4d), which is 64 (5s 4d) short of the stated 296 (1 li 4s 8d)
+        Receipts: adds up to 306 (1 li 5s 6d), as stated
+
+      mark = 160: fits
+        Expenses: adds up to 80 (6s 8d), as stated
+        Receipts, subtotal on line 8: adds up to 296 (1 li 4s 8d), as stated
+        Receipts: adds up to 306 (1 li 5s 6d), as stated
+
+      Accepted: mark = 160
+      """)
+  })
+}
+
+test "--words gives say's phrase for a stated amount, and not the scribe's" with scenarios {
+  with_samples(() => {
+    text = "[Folio 12]\nthe mill: 2s\nthe meadow: 18\ntotal: 30d\n"
+    expect test_of(pence, text, "test --words s.txt t.txt") == rejects("""
+      the text as written: doesn't fit
+        Folio 12: adds up to 42 (3s 6d), which is 12 (1s) over the stated 30 (2s 6d)
+      """)
+  })
+}
+
+test "--words leaves in figures an amount that's below zero or has no phrase" with scenarios {
+  with_samples(() => {
+    text = "[Owing]\n1s\nless: 2s\ntotal: 6d\n[Quit]\n1s\nless: 12d\ntotal: 0\n"
+      + "[Odd]\n12 1/2\ntotal: 1s\n"
+    expect words_of(pence, text) == rejects("""
+      the text as written: doesn't fit
+        Owing: adds up to -12, which is 18 (1s 6d) short of the stated 6 (6d)
+        Quit: adds up to 0, as stated
+        Odd: adds up to 12 1/2, which is 1/2 over the stated 12 (1s)
+      """)
+  })
+}
+
+test "--words gives zero and a fraction their phrases, if the system has them" with scenarios {
+  with_samples(() => {
+    expect words_of(samples.system_text("english"), "[Eggs]\n1/2\ntotal: 0") == rejects("""
+      the text as written: doesn't fit
+        Eggs: adds up to 1/2 (a half), which is 1/2 (a half) over the stated 0 (zero)
+      """)
+  })
+}
+
+test "--words adds nothing to a taking line, and no line for an ambiguous phrase" with scenarios {
+  with_samples(() => {
+    (entry, total, phrase) = each(("two", 80, "four score"), ("0", 78, "two less than four score"))
+    text = "[Cod]\nthe Peter: two less than four score\nthe Anne: {entry}\ntotal: {total}\n"
+    expect words_of(short_scores, text) == prints("""
+      the text as written: fits
+        Cod: adds up to {total} ({phrase}), as stated
+          taking "two less than four score" on line 2 as 78
+
+      Accepted: the text as written
+      """)
+  })
+}
+
+test "--words adds nothing to a sum that has no reading" with scenarios {
+  with_samples(() => {
+    text = "let mark = 96 or 160\n[Rents]\nthe mill: 1 li 1s 8d\ntotal: 1 mark 8s 4d\n"
+    expect words_of(pence, text) == prints("""
+      mark = 96: doesn't fit
+        Rents: "1 mark 8s 4d" on line 4 has no reading
+
+      mark = 160: fits
+        Rents: adds up to 260 (1 li 1s 8d), as stated
+
+      Accepted: mark = 160
+      """)
+  })
+}
+
+test "--words is a mistake with any other command" with scenarios {
+  with_samples(() => {
+    write_file("s.txt", short_scores)
+    outcome = run_command(
+      each(
+        "read s.txt --words 'two score'",
+        "draw s.txt two score --words",
+        "--words say s.txt 40",
+        "convert --words s.txt s.txt two score",
+      )
+    )
+    expect outcome.exit_code == 2 and outcome.stdout == ""
+    expect outcome.stderr.contains("--words can be used only with test")
+  })
+}
+
+test "--help lists --words" with scenarios {
+  with_samples(() => {
+    expect run_command(each("--help", "test --help")).stdout.contains("\n  --words ")
   })
 }

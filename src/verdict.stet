@@ -3,6 +3,7 @@ import ./accounts { Entry, Sum }
 import ./audit { Finding }
 import ./dispute { Trial }
 import ./fraction { Fraction }
+import ./glossary { Glossary }
 import ./tally { Tally }
 import ./usage { Usage }
 
@@ -23,11 +24,18 @@ fn choices_made(sum: Sum, counted: Tally, candidate: Usage) -> List<Text> {
   lines + choice_made(sum.stated, counted.total, candidate)
 }
 
-fn describe(sum: Sum, finding: Finding, candidate: Usage) -> List<Text> {
+// Writes the amount's figures, and then its phrase if there's a glossary and it has one.
+fn show(amount: Fraction, words: Glossary?) -> Text {
+  if words is some(known) and known.phrase(amount) is some(phrase) { return "{amount} ({phrase})" }
+
+  amount.text()
+}
+
+fn describe(sum: Sum, finding: Finding, candidate: Usage, words: Glossary?) -> List<Text> {
   (outcome, choices) = match finding {
     :exact(counted) =>
-      ("adds up to {counted.total}, as stated", choices_made(sum, counted, candidate))
-    :off(counted) => (discrepancy(counted), choices_made(sum, counted, candidate))
+      ("adds up to {show(counted.total, words)}, as stated", choices_made(sum, counted, candidate))
+    :off(counted) => (discrepancy(counted, words), choices_made(sum, counted, candidate))
     :unreadable(entry, counted_as) => (
       "\"{entry.phrase}\" on line {entry.line} has no reading",
       if counted_as is some(value) {
@@ -42,10 +50,13 @@ fn describe(sum: Sum, finding: Finding, candidate: Usage) -> List<Text> {
   ["  {sum.title}{place}: {outcome}"] + choices
 }
 
-fn discrepancy(counted: Tally) -> Text {
+fn discrepancy(counted: Tally, words: Glossary?) -> Text {
   sum = counted.sum()
   direction = if sum.is_below(counted.total) { "short of" } else { "over" }
-  "adds up to {sum}, which is {sum.distance(counted.total)} {direction} the stated {counted.total}"
+  added = show(sum, words)
+  difference = show(sum.distance(counted.total), words)
+  stated = show(counted.total, words)
+  "adds up to {added}, which is {difference} {direction} the stated {stated}"
 }
 
 fn name_of(trial: Trial) -> Text {
@@ -54,7 +65,7 @@ fn name_of(trial: Trial) -> Text {
 
 fn acceptance(trial: Trial) -> Text { "Accepted: {name_of(trial)}" }
 
-pub fn report(sums: [Sum], trials: [Trial]) -> List<Text> {
+pub fn report(sums: [Sum], trials: [Trial], words: Glossary? = none) -> List<Text> {
   // Its last paragraph names every accepted candidate, and no other.
   spec fitting = trials.filter(trial => trial.is_accepted)
   claim if fitting.size > 0 {
@@ -69,7 +80,7 @@ pub fn report(sums: [Sum], trials: [Trial]) -> List<Text> {
 
     lines.push("{name_of(trial)}: {if trial.is_accepted { "fits" } else { "doesn't fit" }}")
     for at, sum in sums {
-      lines.append(describe(sum, trial.findings[at], trial.candidate))
+      lines.append(describe(sum, trial.findings[at], trial.candidate, words))
     }
 
     lines.push("")
