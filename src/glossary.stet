@@ -1,14 +1,35 @@
 // Puts a report's amounts in the system's own words.
 import ./fraction { Fraction }
 import ./grammar { Grammar }
+import ./reader
+import ./usage { Usage }
 import ./writer
 
 pub type Glossary { system: Grammar }
 
 pub fn Glossary.new(take system: Grammar) -> Glossary { Glossary { system } }
 
-// The phrase that `say` would choose for the amount, if there is one.
-pub fn Glossary.phrase(self, amount: Fraction) -> Text? {
+// A phrase for an amount, and each usage under which the reader takes it for that amount.
+type Gloss { text: Text, usages: List<Usage> }
+
+fn Gloss.suits(self, candidate: Usage) -> Bool {
+  @usages.any(needed => candidate.agrees_with(needed))
+}
+
+fn Glossary.search(self, amount: Fraction, chosen: Usage) -> Gloss? {
+  text = try writer.phrases(@system, amount, 1, chosen).first()?.text
+  right = reader.analyze(@system, text).derivations.filter(found => found.amount == amount)
+  Gloss { text, usages: right.map(found => found.usage) }
+}
+
+// The phrase that `say` would choose for the amount, if there is one. That may need a meaning which
+// the candidate denies, as "two hundred" does for 240 where a hundred is 100. Then it's the one
+// that `say` would choose with only the candidate's meanings.
+pub fn Glossary.phrase(self, amount: Fraction, candidate: Usage) -> Text? {
   if amount.is_negative() { return none }
-  writer.phrases(@system, amount, 1).first()?.text
+  usual = try @search(amount, Usage())
+  if usual.suits(candidate) { return usual.text }
+  other = try @search(amount, candidate)
+  if not other.suits(candidate) { panic("a phrase didn't read back under its candidate") }
+  other.text
 }

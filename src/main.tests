@@ -815,3 +815,72 @@ test "--help lists --words" with scenarios {
     expect run_command(each("--help", "test --help")).stdout.contains("\n  --words ")
   })
 }
+
+test "a phrase from --words means its amount under the paragraph's candidate" with scenarios {
+  with_samples(() => {
+    (let_line, option) = each(("let hundred = 100 or 120", ""), ("", " --let 'hundred=100 or 120'"))
+    write_file("text", "{let_line}\n[Cod]\n240\ntotal: two hundred")
+    expect run_command("test english.txt text --words{option}") == prints("""
+      hundred = 100: doesn't fit
+        Cod: adds up to 240 (two hundred and forty), which is 40 (forty) over the stated 200 (two hundred)
+
+      hundred = 120: fits
+        Cod: adds up to 240 (two hundred), as stated
+
+      Accepted: hundred = 120
+      """)
+  })
+}
+
+test "an amount keeps its figures if only another candidate has a phrase for it" with scenarios {
+  with_samples(() => {
+    expect words_of("[number]\nhundred = 100 or 120", "[Cod]\n120\ntotal: hundred") == prints("""
+      hundred = 100: doesn't fit
+        Cod: adds up to 120, which is 20 over the stated 100 (hundred)
+
+      hundred = 120: fits
+        Cod: adds up to 120 (hundred), as stated
+
+      Accepted: hundred = 120
+      """)
+  })
+}
+
+test "in place of say's phrase, --words prefers one that's clear under the candidate"
+    with scenarios {
+  with_samples(() => {
+    system = """
+      [unit]
+      heap = 2 or 3
+      [number]
+      lot = 2 heap
+      load = 3 heap
+      load = 4 heap
+      stack = 3 heap
+      """
+    expect words_of(system, "[Hay]\n6\ntotal: lot") == prints("""
+      heap = 2: doesn't fit
+        Hay: adds up to 6 (stack), which is 2 over the stated 4 (lot)
+
+      heap = 3: fits
+        Hay: adds up to 6 (lot), as stated
+
+      Accepted: heap = 3
+      """)
+  })
+}
+
+test "--words may use any meaning of a word that the text doesn't depend on" with scenarios {
+  with_samples(() => {
+    expect words_of("[number]\nhundred = 100 or 120", "[Cod]\n120\ntotal: 120").stdout
+      .contains("\n  Cod: adds up to 120 (hundred), as stated\n")
+  })
+}
+
+test "--words follows either of two disputed words that are shown as one reading" with scenarios {
+  with_samples(() => {
+    system = "[u]\nbig heap = 2 or 3\nbigheap = 2 or 4\n[number]\nheap = big heap\nHeap = bigheap"
+    expect words_of(system, "[A]\nheap\ntotal: 2").stdout
+      .contains("big heap = 3, bigheap = 2: fits\n  A: adds up to 2 (heap), as stated\n")
+  })
+}

@@ -25,17 +25,21 @@ fn choices_made(sum: Sum, counted: Tally, candidate: Usage) -> List<Text> {
 }
 
 // Writes the amount's figures, and then its phrase if there's a glossary and it has one.
-fn show(amount: Fraction, words: Glossary?) -> Text {
-  if words is some(known) and known.phrase(amount) is some(phrase) { return "{amount} ({phrase})" }
+fn show(amount: Fraction, candidate: Usage, words: Glossary?) -> Text {
+  if words is some(known) and known.phrase(amount, candidate) is some(phrase) {
+    return "{amount} ({phrase})"
+  }
 
   amount.text()
 }
 
 fn describe(sum: Sum, finding: Finding, candidate: Usage, words: Glossary?) -> List<Text> {
   (outcome, choices) = match finding {
-    :exact(counted) =>
-      ("adds up to {show(counted.total, words)}, as stated", choices_made(sum, counted, candidate))
-    :off(counted) => (discrepancy(counted, words), choices_made(sum, counted, candidate))
+    :exact(counted) => (
+      "adds up to {show(counted.total, candidate, words)}, as stated",
+      choices_made(sum, counted, candidate),
+    )
+    :off(counted) => (discrepancy(counted, candidate, words), choices_made(sum, counted, candidate))
     :unreadable(entry, counted_as) => (
       "\"{entry.phrase}\" on line {entry.line} has no reading",
       if counted_as is some(value) {
@@ -50,12 +54,12 @@ fn describe(sum: Sum, finding: Finding, candidate: Usage, words: Glossary?) -> L
   ["  {sum.title}{place}: {outcome}"] + choices
 }
 
-fn discrepancy(counted: Tally, words: Glossary?) -> Text {
+fn discrepancy(counted: Tally, candidate: Usage, words: Glossary?) -> Text {
   sum = counted.sum()
   direction = if sum.is_below(counted.total) { "short of" } else { "over" }
-  added = show(sum, words)
-  difference = show(sum.distance(counted.total), words)
-  stated = show(counted.total, words)
+  added = show(sum, candidate, words)
+  difference = show(sum.distance(counted.total), candidate, words)
+  stated = show(counted.total, candidate, words)
   "adds up to {added}, which is {difference} {direction} the stated {stated}"
 }
 

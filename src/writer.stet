@@ -143,9 +143,10 @@ fn confirm(system: Grammar, text: Str, number: Fraction) -> Phrase {
   Phrase { text, number, readings }
 }
 
-// The readings in which a reader would take the phrase for another number.
-fn Phrase.misreadings(self) -> List<Frozen<Reading>> {
-  @readings.filter(found => found.amount != @number)
+// The readings in which a reader who has chosen these meanings could take the phrase for another
+// number.
+fn Phrase.misreadings(self, chosen: Usage = Usage()) -> List<Frozen<Reading>> {
+  @readings.filter(found => found.amount != @number and chosen.agrees_with(found.usage))
 }
 
 pub type Count = Int where it >= 1, "has to be at least 1"
@@ -158,8 +159,14 @@ spec fn are_confirmed(found: [Phrase], system: Grammar, number: Fraction) -> Boo
 }
 
 // Returns up to `count` phrases, with those that can't be taken for another number first. The list
-// is empty only if the system has no phrase for the number.
-pub fn phrases(system: Grammar, number: Fraction, count: Count) -> List<Phrase> {
+// is empty only if the system has no phrase for the number, while the words in `chosen` keep those
+// meanings.
+pub fn phrases(
+  system: Grammar,
+  number: Fraction,
+  count: Count,
+  chosen: Usage = Usage(),
+) -> List<Phrase> {
   claim are_confirmed(result, system, number)
 
   reaches = splits.reach_of_classes(system)
@@ -167,7 +174,7 @@ pub fn phrases(system: Grammar, number: Fraction, count: Count) -> List<Phrase> 
 
   // A word's meaning is left open until it clashes, since there may be billions of combinations.
   var pending = List<Vocabulary>()
-  if system.words().any(word => word.is_disputed()) { pending.push(:agreeing(Usage())) }
+  if system.words().any(word => word.is_disputed()) { pending.push(:agreeing(chosen)) }
   pending.push(:undisputed)
   while pending.pop() is some(vocabulary) {
     invariant are_confirmed(clear, system, number) and are_confirmed(ambiguous, system, number)
@@ -181,7 +188,12 @@ pub fn phrases(system: Grammar, number: Fraction, count: Count) -> List<Phrase> 
     for draft in drafts {
       if not seen.add(draft.text) { continue }
       phrase = confirm(system, draft.text, number)
-      if phrase.misreadings().is_empty() { clear.push(phrase) } else { ambiguous.push(phrase) }
+      if phrase.misreadings(chosen).is_empty() {
+        clear.push(phrase)
+      } else {
+        ambiguous.push(phrase)
+      }
+
       if clear.size == count { return clear }
     }
   }
