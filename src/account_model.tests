@@ -2,6 +2,7 @@
 // model has its own arithmetic, and shares only the two files' text with the program.
 import ./accounts
 import ./dispute
+import ./glossary { Glossary }
 import ./grammar_file
 import ./verdict
 
@@ -213,6 +214,32 @@ fn check_paragraph(sums: [ModelSum], heap: Int, report: [Text]) {
   expect report == expected
 }
 
+// The phrases that `say` prefers. The system has none for any other number.
+table phrase_for(amount: Int, heap: Int) -> Str? {
+  0 | 2 => "two short"
+  0 | 3 => "odd short"
+  1 | _ => "few"
+  2 | _ => "two"
+  3 | _ => "odd"
+  4 | _ => "even"
+  _ | _ => none
+}
+
+// What --words should make of a line of the plain report.
+fn with_phrases(line: Str, heap: Int) -> Text {
+  (name, some(outcome)) = line.cut_text(": adds up to ") else return line
+  words = outcome.words().map(word => {
+    figures = word.trim_suffix(",")
+    if figures.to_int() is some(amount) and phrase_for(amount, heap) is some(phrase) {
+      word.replace(figures, "{figures} ({phrase})")
+    } else {
+      "{word}"
+    }
+  })
+
+  "{name}: adds up to {words.join(" ")}"
+}
+
 // Returns whether the scribe's meaning was accepted.
 fn check_account(plans: ListPlans) -> Bool {
   // The first list makes every text depend on the heap, and fits both of its meanings.
@@ -226,10 +253,18 @@ fn check_account(plans: ListPlans) -> Bool {
   for at, plan in plans { scribe.write_list("List {at}", plan) }
   counting = grammar_file.parse("system", system)
   sums = accounts.parse("text", scribe.lines.join("\n")).read(counting)
-  report = verdict.report(sums, dispute.trials(counting, sums))
-  [short, long, _] = report.split_where(line => line.is_empty()) else panic("there are two heaps")
+  trials = dispute.trials(counting, sums)
+  report = verdict.report(sums, trials)
+  [short, long, last] =
+    report.split_where(line => line.is_empty()) else panic("there are two heaps")
   check_paragraph(scribe.sums, 2, short)
   check_paragraph(scribe.sums, 3, long)
+  expect verdict.report(sums, trials, Glossary(counting))
+    == short.map(line => with_phrases(line, 2))
+      + [""]
+      + long.map(line => with_phrases(line, 3))
+      + [""]
+      + last
   report.has("Accepted: heap = 2")
 }
 

@@ -4,6 +4,7 @@ import ./accounts
 import ./dispute
 import ./drawing
 import ./fraction { Fraction }
+import ./glossary { Glossary }
 import ./grammar { Grammar }
 import ./grammar_file
 import ./reader
@@ -430,4 +431,43 @@ test "hyphenated copies of rules change nothing that's printed" (generated: Syst
   copied =
     generated.load(hyphenated(generated.middle).reversed(), hyphenated(generated.top).reversed())
   expect printed(copied, list) == printed(generated.load(), list)
+}
+
+fn check_glossary(generated: System) {
+  system = generated.load()
+  words = Glossary(system)
+  var values = generated.readings().map(each => each.utterance.value)
+  values.sort_by(value => value)
+  values.dedup()
+  for dialect in dialects {
+    names = Dependence.all.map(dependence => dialect.assumptions(dependence))
+    [candidate] = grammar.usages(system.words()).filter(each => names.has(each.text()))
+      else panic("a dialect is one candidate")
+    spoken = generated.utterances(dialect)
+    for value in spread(values, 10) {
+      phrase = words.phrase(exact(value), candidate)
+      if phrase is some(text) {
+        expect model_values(text, spoken).any(each => each == value)
+      } else {
+        expect not spoken.any(each => each.has_first_spellings and each.value == value)
+      }
+
+      [said] = writer.phrases(system, exact(value), 1) else continue
+      expect phrase == said.text or model_values(said.text, spoken).all(each => each != value)
+    }
+  }
+}
+
+test "--words finds a phrase that's right in each dialect, and say's if that is" (
+  generated: System,
+) {
+  check_glossary(generated)
+}
+
+test "--words works with each kind of rule and of disputed word" {
+  check_glossary(System {
+    words: [:figures, each(:heap, :load, :stack)],
+    middle: [Line { shape: :include }],
+    top: [Line { shape: each(Shape.all) }, Line { shape: :add }],
+  })
 }
