@@ -435,7 +435,7 @@ test "hyphenated copies of rules change nothing that's printed" (generated: Syst
 
 fn check_glossary(generated: System) {
   system = generated.load()
-  words = Glossary(system)
+  var words = Glossary(system)
   var values = generated.readings().map(each => each.utterance.value)
   values.sort_by(value => value)
   values.dedup()

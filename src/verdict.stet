@@ -25,21 +25,22 @@ fn choices_made(sum: Sum, counted: Tally, candidate: Usage) -> List<Text> {
 }
 
 // Writes the amount's figures, and then its phrase if there's a glossary and it has one.
-fn show(amount: Fraction, candidate: Usage, words: Glossary?) -> Text {
-  if words is some(known) and known.phrase(amount, candidate) is some(phrase) {
+fn show(amount: Fraction, candidate: Usage, edit words: Glossary?) -> Text {
+  if edit words is some(known) and known.phrase(amount, candidate) is some(phrase) {
     return "{amount} ({phrase})"
   }
 
   amount.text()
 }
 
-fn describe(sum: Sum, finding: Finding, candidate: Usage, words: Glossary?) -> List<Text> {
+fn describe(sum: Sum, finding: Finding, candidate: Usage, edit words: Glossary?) -> List<Text> {
   (outcome, choices) = match finding {
     :exact(counted) => (
-      "adds up to {show(counted.total, candidate, words)}, as stated",
+      "adds up to {show(counted.total, candidate, edit words)}, as stated",
       choices_made(sum, counted, candidate),
     )
-    :off(counted) => (discrepancy(counted, candidate, words), choices_made(sum, counted, candidate))
+    :off(counted) =>
+      (discrepancy(counted, candidate, edit words), choices_made(sum, counted, candidate))
     :unreadable(entry, counted_as) => (
       "\"{entry.phrase}\" on line {entry.line} has no reading",
       if counted_as is some(value) {
@@ -54,12 +55,12 @@ fn describe(sum: Sum, finding: Finding, candidate: Usage, words: Glossary?) -> L
   ["  {sum.title}{place}: {outcome}"] + choices
 }
 
-fn discrepancy(counted: Tally, candidate: Usage, words: Glossary?) -> Text {
+fn discrepancy(counted: Tally, candidate: Usage, edit words: Glossary?) -> Text {
   sum = counted.sum()
   direction = if sum.is_below(counted.total) { "short of" } else { "over" }
-  added = show(sum, candidate, words)
-  difference = show(sum.distance(counted.total), candidate, words)
-  stated = show(counted.total, candidate, words)
+  added = show(sum, candidate, edit words)
+  difference = show(sum.distance(counted.total), candidate, edit words)
+  stated = show(counted.total, candidate, edit words)
   "adds up to {added}, which is {difference} {direction} the stated {stated}"
 }
 
@@ -69,7 +70,7 @@ fn name_of(trial: Trial) -> Text {
 
 fn acceptance(trial: Trial) -> Text { "Accepted: {name_of(trial)}" }
 
-pub fn report(sums: [Sum], trials: [Trial], words: Glossary? = none) -> List<Text> {
+pub fn report(sums: [Sum], trials: [Trial], take words: Glossary? = none) -> List<Text> {
   // Its last paragraph names every accepted candidate, and no other.
   spec fitting = trials.filter(trial => trial.is_accepted)
   claim if fitting.size > 0 {
@@ -84,7 +85,7 @@ pub fn report(sums: [Sum], trials: [Trial], words: Glossary? = none) -> List<Tex
 
     lines.push("{name_of(trial)}: {if trial.is_accepted { "fits" } else { "doesn't fit" }}")
     for at, sum in sums {
-      lines.append(describe(sum, trial.findings[at], trial.candidate, words))
+      lines.append(describe(sum, trial.findings[at], trial.candidate, edit words))
     }
 
     lines.push("")

@@ -32,6 +32,11 @@ twofold='two less than four twenties'
 [ "$(grep Accepted out)" = 'Accepted: hundred = 120' ]
 [ "$(sed -n '/: fits$/,$p' out | grep -c ' as 78$')" -eq 10002 ]
 
+# --words searches once for each amount, however often it comes up, and adds only phrases.
+"$PROGRAM" test "$systems/scores.txt" chain --words > worded
+[ "$(grep -c 'adds up to [0-9]* (' worded)" -eq 20004 ]
+sed 's/ ([^)]*)//g' worded | cmp - out
+
 # Ten words can be bracketed in 4,862 ways, and each is shown.
 {
   printf '[level0]\none = 1\n'
