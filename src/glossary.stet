@@ -10,6 +10,7 @@ pub type Glossary {
   // A search takes milliseconds, and most amounts come up again under the next candidate.
   known: Map<(Fraction, Usage), Gloss?> = Map(),
 }
+  claim every key, gloss in @known { gloss == search(@system, key.0, key.1) }
 
 pub fn Glossary.new(take system: Grammar) -> Glossary { Glossary { system } }
 
@@ -27,6 +28,8 @@ fn search(system: Grammar, amount: Fraction, chosen: Usage) -> Gloss? {
 }
 
 fn Glossary.look_up(edit self, amount: Fraction, chosen: Usage) -> Gloss? {
+  claim result == search(@system, amount, chosen)
+
   @known.get_or_insert_by((amount, chosen), () => search(@system, amount, chosen))
 }
 
@@ -34,6 +37,13 @@ fn Glossary.look_up(edit self, amount: Fraction, chosen: Usage) -> Gloss? {
 // the candidate denies, as "two hundred" does for 240 where a hundred is 100. Then it's the one
 // that `say` would choose with only the candidate's meanings.
 pub fn Glossary.phrase(edit self, amount: Fraction, candidate: Usage) -> Text? {
+  // Someone who gives the words the candidate's meanings can read the phrase as this amount.
+  claim if result is some(text) {
+    any found in reader.analyze(@system, text).derivations {
+      found.amount == amount and candidate.agrees_with(found.usage)
+    }
+  }
+
   if amount.is_negative() { return none }
   usual = try @look_up(amount, Usage())
   if usual.suits(candidate) { return usual.text }

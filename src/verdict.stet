@@ -26,6 +26,8 @@ fn choices_made(sum: Sum, counted: Tally, candidate: Usage) -> List<Text> {
 
 // Writes the amount's figures, and then its phrase if there's a glossary and it has one.
 fn show(amount: Fraction, candidate: Usage, edit words: Glossary?) -> Text {
+  claim result == amount.text() or (old words is not none and result.starts_with("{amount} ("))
+
   if edit words is some(known) and known.phrase(amount, candidate) is some(phrase) {
     return "{amount} ({phrase})"
   }
