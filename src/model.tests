@@ -433,6 +433,11 @@ test "hyphenated copies of rules change nothing that's printed" (generated: Syst
   expect printed(copied, list) == printed(generated.load(), list)
 }
 
+// Unlike a text's entry, a phrase is never taken as a plain number.
+fn can_mean(phrase: Str, value: F64, spoken: [Utterance]) -> Bool {
+  spoken.any(each => each.value == value and each.typings().has(plain(phrase)))
+}
+
 fn check_glossary(generated: System) {
   system = generated.load()
   var words = Glossary(system)
@@ -447,13 +452,13 @@ fn check_glossary(generated: System) {
     for value in spread(values, 10) {
       phrase = words.phrase(exact(value), candidate)
       if phrase is some(text) {
-        expect model_values(text, spoken).any(each => each == value)
+        expect can_mean(text, value, spoken)
       } else {
         expect not spoken.any(each => each.has_first_spellings and each.value == value)
       }
 
       [said] = writer.phrases(system, exact(value), 1) else continue
-      expect phrase == said.text or model_values(said.text, spoken).all(each => each != value)
+      expect phrase == said.text or not can_mean(said.text, value, spoken)
     }
   }
 }
@@ -470,4 +475,9 @@ test "--words works with each kind of rule and of disputed word" {
     middle: [Line { shape: :include }],
     top: [Line { shape: each(Shape.all) }, Line { shape: :add }],
   })
+}
+
+test "--words doesn't give figures as a phrase where the candidate breaks their condition" {
+  lines: Lines = [Line { shape: :small }]
+  check_glossary(System { words: [:figures], middle: lines, top: lines })
 }
