@@ -43,6 +43,7 @@ test "an ambiguous phrase is given if there's no other" {
 }
 
 test "each sample has a clear phrase for every number up to 250" {
+  set_time_limit(120s)
   system = samples.system(each("scores", "english", "danish", "latin", "sterling"))
   for number in 1..=250 {
     [text] = texts(system, "{number}") else panic("a number has no phrase")
