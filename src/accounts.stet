@@ -141,6 +141,32 @@ fn possible_phrases(system: Grammar, line: Line) -> List<Text> {
   phrases
 }
 
+// The labels that come before the line's phrase or carried name, as they were typed.
+fn labels_before(system: Grammar, line: Line, phrase: Str) -> List<Text> {
+  var found = List<Text>(), label = "", rest = line.text.trim_suffix(phrase)
+  while rest.cut(':') is (before, some(after)) {
+    label.add(before)
+    if may_end_label(system, before, after) {
+      found.push(unicode.trim(label))
+      label.clear()
+    } else {
+      label.push(':')
+    }
+
+    rest = after
+  }
+
+  found
+}
+
+// Whether no amount is lost by counting only this much of the line. Plain figures may be a date or
+// a folio.
+spec fn drops_no_amount(line: Line, counted: Str, system: Grammar) -> Bool {
+  every label in labels_before(system, line, counted) {
+    reader.analyze(system, label).readings.is_empty() or fraction.parse(label) is not none
+  }
+}
+
 // Whether the entry has all that the reader makes of the phrase, and nothing else.
 spec fn Entry.is_reading_of(self, phrase: Str, system: Grammar) -> Bool {
   derivations = reader.analyze(system, phrase).derivations
@@ -167,12 +193,14 @@ spec fn is_readable(phrase: Str, system: Grammar) -> Bool {
   reader.analyze(system, phrase).readings.size > 0 or fraction.parse(phrase) is not none
 }
 
-// Whether the entry has the line's phrase, and no other place to end the label gives a reading.
+// Whether the entry has the line's phrase, no other place to end the label gives a reading, and no
+// label is an amount.
 spec fn Entry.is_read_from(self, line: Line, system: Grammar) -> Bool {
   opaque
 
   phrases = possible_phrases(system, line)
   (any phrase in phrases { @is_reading_of(phrase, system) })
+    and drops_no_amount(line, @phrase, system)
     and every phrase in phrases { phrase == @phrase or not is_readable(phrase, system) }
 }
 
@@ -224,8 +252,9 @@ spec fn Term.is_read_from(self, line: Line, system: Grammar) -> Bool {
     :own(entry) => carried_name(system, line) is none
       and entry.is_read_from(line, system)
       and @is_deducted == is_deduction(line, entry.phrase)
-    :stated_by(_) =>
-      carried_name(system, line) is some(name) and @is_deducted == is_deduction(line, name)
+    :stated_by(_) => carried_name(system, line) is some(name)
+      and drops_no_amount(line, name, system)
+      and @is_deducted == is_deduction(line, name)
   }
 }
 

@@ -186,3 +186,64 @@ test "brackets that the system reads are a phrase" {
   system = grammar_file.parse("s", "[number]\n[ii] = 2")
   expect summary_in(system, "[A]\ncod: [ii]\ntotal: [ii]") == "A: 2 = 2"
 }
+
+// "2 short" has a reading under only one meaning of the heap.
+const heaps = """
+  [word]
+  1..9999
+  heap = 2 or 3
+  [ii] = 2
+  [number]
+  <word>
+  <word> short = word - heap
+  """
+
+// Only a system that's given a rule for sixties can read "1:20 m".
+table Label   | typed: Str | is_phrase: Bool {
+  name        | "the mill" | false
+  year        | "1340"     | false
+  half        | "1 1/2"    | false
+  description | "heap 2"   | false
+  unreadable  | "1 short"  | false
+  word        | "HEAP"     | true
+  conditional | "2 short"  | true
+  bracketed   | "[ii]"     | true
+  sixties     | "1:20 m"   | false
+}
+
+type Labels = List<Label> where it.size <= 3
+
+// A line of each kind, with … in place of its other labels.
+table Role | typed: Str     | list: Str {
+  entry    | "…7"           | "B: 1 + 7 = 9"
+  deducted | "less: …7"     | "B: 1 + -7 = 9"
+  carried  | "…cod: [A]"    | "B: 1 + #0 = 9"
+  subtotal | "…subtotal: 7" | "B: 1 = 7; B: #1 = 9"
+  total    | "total: …9"    | "B: 1 = 9"
+}
+
+fn check_labels(chosen: [Label], role: Role, colon: Str, has_sixties: Bool) {
+  rule = if has_sixties { "\n<a:word>:<b:word> m = 60 * a + b" } else { "" }
+  line = role.typed.replace("…", chosen.map(label => "{label.typed}{colon}").join(""))
+  total = if role is :total { "" } else { "total: 9" }
+  text = "[A]\n1\ntotal: 1\n[B]\n1\nf: {line}\n{total}"
+  found = summary_in(grammar_file.parse("s", heaps + rule), text)
+  if chosen.first_where(each => each.is_phrase or (each is :sixties and has_sixties))
+      is some(lost) {
+    expect found.starts_with("f:6: the label \"{lost.typed}\" is a phrase")
+  } else {
+    expect found == "A: 1 = 1; {role.list}"
+  }
+}
+
+test "a line is refused just when one of its labels is a phrase" (
+  chosen: Labels,
+  role: Role,
+  has_sixties: Bool,
+) {
+  check_labels(chosen, role, each(": ", " :\u{a0}"), has_sixties)
+}
+
+test "every kind of label is checked on every kind of line" {
+  check_labels([each(Label.all)], each(Role.all), ": ", each(false, true))
+}
