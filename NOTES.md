@@ -25,6 +25,8 @@
 9. A stated amount has the same value where it's checked and where it's counted.
 10. `--words` only adds phrases. It changes no figure, no choice of readings, no verdict and no exit
     code.
+11. A label that the system reads as a phrase is never passed over in silence, unless it's plain
+    figures.
 
 ## Other rules that a user would notice
 
@@ -58,6 +60,8 @@
 - Two `let` lines for one word are a mistake, and so are two `--let` options.
 - A line may have several labels, and any of them can give its role, as in "folio 2: total: 20".
   Labels and names ignore case and the kind of gap.
+- A label is a phrase if it has a reading under any of its words' meanings, once `let` and `--let`
+  are applied. It's plain figures if it could be an entry's plain number, as "1340" and "6/8" could.
 - A line with two of the roles total, subtotal and less is a mistake. So is any other label that has
   "total" in it, unless the line is the total, as "grand total: total: 20" is.
 - A label's first word ends at a space, a hyphen or a comma. So "less-tithe" deducts, and

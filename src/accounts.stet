@@ -167,6 +167,19 @@ spec fn drops_no_amount(line: Line, counted: Str, system: Grammar) -> Bool {
   }
 }
 
+fn check_nothing_dropped(system: Grammar, line: Line, counted: Str) {
+  claim succeeds == drops_no_amount(line, counted, system)
+
+  for label in labels_before(system, line, counted) {
+    if fraction.parse(label) is none and not reader.analyze(system, label).readings.is_empty() {
+      fail line.mistake(
+        "the label \"{label}\" is a phrase, and wouldn't be counted. "
+          + "Make it part of the amount, or else reword it"
+      )
+    }
+  }
+}
+
 // Whether the entry has all that the reader makes of the phrase, and nothing else.
 spec fn Entry.is_reading_of(self, phrase: Str, system: Grammar) -> Bool {
   derivations = reader.analyze(system, phrase).derivations
@@ -209,7 +222,10 @@ fn read_entry(system: Grammar, line: Line) -> Entry {
 
   phrases = possible_phrases(system, line)
   match phrases.filter_map(phrase => read_phrase(system, line, phrase)) {
-    [entry] => entry
+    [entry] => {
+      check_nothing_dropped(system, line, entry.phrase)
+      entry
+    }
     [longer, shorter, ..] => fail line.mistake(
       "can't tell where the label ends: is the phrase \"{longer.phrase}\" or \"{shorter.phrase}\"?"
     )
@@ -269,6 +285,7 @@ fn read_term(system: Grammar, line: Line, edit above: Above) -> Term {
   claim if succeeds { result.is_read_from(line, system) }
 
   if carried_name(system, line) is some(name) {
+    check_nothing_dropped(system, line, name)
     return Term {
       is_deducted: is_deduction(line, name),
       source: :stated_by(above.carry(line, name)),

@@ -887,6 +887,7 @@ test "--words follows either of two disputed words that are shown as one reading
 
 test "an amount with a colon between its units isn't cut to its last part" with scenarios {
   with_samples(() => {
+    system: Text = each(pence, samples.system_text("sterling"))
     (text, line, label) = each(
       (
         "let mark = 128 or 160\n[Rents]\nthe mill: 3 marks\nthe meadow: 8s:4d\ntotal: 2 li 4d\n",
@@ -895,9 +896,13 @@ test "an amount with a colon between its units isn't cut to its last part" with 
       ),
       ("[Rents]\nthe meadow: 8s: 4d\ntotal: 4d\n", 2, "8s"),
       ("[Rents]\nthe mill: 8d\ntotal: 6s: 8d\n", 3, "6s"),
-      ("[Rents]\nthe mill: 8d\ntotal: 1 li:6s:8d\n", 3, "1 li"),
+      (
+        "[Rents]\nthe mill: 8d\ntotal: 1 li:6s:8d\n",
+        3,
+        if system == pence { "6s" } else { "1 li" },
+      ),
     )
-    expect test_of(each(pence, samples.system_text("sterling")), text) == complains(
+    expect test_of(system, text) == complains(
       2,
       "t.txt:{line}: the label \"{label}\" is a phrase, and wouldn't be counted. "
         + "Make it part of the amount, or else reword it",
