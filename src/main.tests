@@ -909,3 +909,42 @@ test "an amount with a colon between its units isn't cut to its last part" with 
     )
   })
 }
+
+const twenty_twice = """
+  [small]
+  two = 2
+  twenty = 20
+  [bundle]
+  score | twenty = 20
+  [number]
+  <small>
+  <bundle>
+  <small> <bundle> = small * bundle
+  """
+
+test "no command lets a word be disputed if it shares a spelling" with scenarios {
+  with_samples(() => {
+    reason = `"score" can't be disputed, since the system defines "twenty" more than once`
+    text = "[Cod]\ntwenty\ntwenty\ntotal: 41\n"
+    expect test_of(twenty_twice, "let score = 20 or 21\n{text}")
+      == complains(2, "t.txt:1: {reason}")
+    command = each(
+      "read s.txt 'two score'",
+      "draw s.txt 'two score'",
+      "say s.txt 42",
+      "convert s.txt latin.txt 'two score'",
+      "test s.txt t.txt",
+    )
+    expect test_of(twenty_twice, text, "{command} --let 'score = 21'")
+      == complains(2, "--let: {reason}")
+  })
+}
+
+test "a formula may name a word by a spelling that isn't shared" with scenarios {
+  with_samples(() => {
+    write_file("s", "{twenty_twice}\nhundred = 5 score")
+    expect run_command("read s hundred") == prints("100")
+    expect run_command("read s hundred --let 'hundred = 6 score'")
+      == prints("120, where hundred = 120")
+  })
+}
