@@ -117,3 +117,45 @@ test "mistakes in rules" {
   )
   expect complaint("[d]\none = 1\n[number]\n{line}") == "f:4: {expected}"
 }
+
+table Name     | typed: Str     | letters: Str {
+  heap         | "heap"         | "heap"
+  load         | "load"         | "load"
+  long_hundred | "long hundred" | "long hundred"
+  retyped      | "Long-Hundred" | "long hundred"
+  joined       | "longhundred"  | "longhundred"
+}
+
+type Names = List<Name> where 1 <= it.size <= 2
+type WordLine { names: Names, has_or: Bool }
+type WordLines = List<WordLine> where 1 <= it.size <= 3
+
+fn WordLine.has(self, name: Name) -> Bool { @names.any(own => own.letters == name.letters) }
+
+test "each spelling of a disputed word has one value under each candidate" (
+  lines: WordLines,
+  is_override: Bool,
+) {
+  var text = "[number]\n"
+  for at, line in lines {
+    values = if line.has_or { "{at} or {10 + at}" } else { "{at}" }
+    text.add("{line.names.map(name => name.typed).join(" | ")} = {values}\n")
+  }
+
+  named = each(Name.all)
+  if not lines.any(line => line.has(named)) { return }
+  lets: List<Line> = [Line { place: "let", number: 1, text: "{named.typed} = 20 or 21" }]
+  (in_text, overrides) = if is_override { (lets[..0], lets[..]) } else { (lets[..], lets[..0]) }
+  disputed = lines.filter(line => line.has_or or line.has(named)).flat_map(line => line.names)
+  system = parse("f", text, in_text, overrides) catch _ {
+    expect disputed.any(name => lines.count(line => line.has(name)) > 1)
+    return
+  }
+
+  for name in disputed {
+    readings = reader.analyze(system, name.typed).derivations
+    for candidate in grammar.usages(system.words()) {
+      expect readings.count(found => candidate.settles(found.usage)) == 1
+    }
+  }
+}
