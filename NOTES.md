@@ -48,9 +48,10 @@
 - `say` looks for a phrase with one value among the first 20 that it finds (or `-n`, if that's more)
   in each search. It first tries to do without the words that have several meanings, and then uses
   them. If a word would get two meanings in one phrase, it searches again under each.
-- A spelling may be defined twice, as "third" for 3 and for 1/3. Those are two words, and neither can
-  then be disputed or named in a later formula. If either line has `or`, the later one is a mistake
-  in every command, whatever `let` says. "longhundred" and "long hundred" are two spellings.
+- A spelling may be defined twice, as "third" for 3 and for 1/3. Those are two words. A `let` or
+  `--let` for either is a mistake in every command, whichever spelling it names. A later formula can
+  name either only by a spelling that isn't shared. If either line has `or`, the later one is a
+  mistake in every command, whatever `let` says. "longhundred" and "long hundred" are two spellings.
 - In a formula, a hyphen between two names joins them if that spells a word or a slot, as in
   `dix-sept`. If not, it subtracts when one of them is a slot, and is a mistake otherwise. With a
   space beside it, it always subtracts.

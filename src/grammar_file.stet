@@ -316,16 +316,31 @@ fn Builder.add_class(edit self, section: source.Section) {
   @classes.push(Class { name, forms })
 }
 
+// Another line's word would keep its own value, so their shared spelling could mean both at once.
+fn Builder.check_disputable(self, line: Line, word: Word) {
+  for spelling in word.spellings {
+    if @words.count(other => other.is_spelled(spelling.key)) > 1 {
+      fail line.mistake(
+        "\"{word.spellings[0].text}\" can't be disputed, since the system defines "
+          + "\"{spelling.text}\" more than once"
+      )
+    }
+  }
+}
+
 // Each has to name one word of the system, and a different one.
 fn Builder.check_redefinitions(self, lines: [Line]) {
   var named = Set<Int>()
   for line in lines {
     key = Redefinition(line).key
     match @words.filter(word => word.is_spelled(key)) {
-      [word] => if not named.add(word.line) {
-        fail line.mistake(
-          "\"{word.spellings[0].text}\" is given twice, so join its values with \"or\""
-        )
+      [word] => {
+        @check_disputable(line, word)
+        if not named.add(word.line) {
+          fail line.mistake(
+            "\"{word.spellings[0].text}\" is given twice, so join its values with \"or\""
+          )
+        }
       }
       [] => fail line.mistake("the system has no word \"{key}\"")
       else => fail line.mistake("the system defines \"{key}\" more than once")
