@@ -948,3 +948,15 @@ test "a formula may name a word by a spelling that isn't shared" with scenarios 
       == prints("120, where hundred = 120")
   })
 }
+
+test "a deduction is subtracted, whatever comes before or after its less" with scenarios {
+  with_samples(() => {
+    label = each("1. less tithe", "• less tithe", "[less] tithe", "less(tithe)", "less–tithe")
+    expect test_of(pence, "[Rents]\n3s\n{label}: 1s\ntotal: 2s") == prints("""
+      the text as written: fits
+        Rents: adds up to 24, as stated
+
+      Accepted: the text as written
+      """)
+  })
+}
