@@ -247,3 +247,55 @@ test "a line is refused just when one of its labels is a phrase" (
 test "every kind of label is checked on every kind of line" {
   check_labels([each(Label.all)], each(Role.all), ": ", each(false, true))
 }
+
+// The pieces of a label that aren't letters. The tick's second character is a combining mark.
+table Filler | typed: Str {
+  space      | " "
+  hyphen     | "-"
+  dash       | "–"
+  number     | "1."
+  verse      | "2:3"
+  bullet     | "•"
+  tick       | "✔\u{fe0f}"
+  direction  | "\u{200f}"
+  opening    | "["
+  closing    | "]"
+  aside      | "("
+}
+
+table LabelWord | typed: Str    | deducts: Bool {
+  less          | "less"        | true
+  capitals      | "LESS"        | true
+  place         | "Lessingham"  | false
+  unless        | "unless"      | false
+  more          | "more"        | false
+  accented      | "lesś"        | false
+  combining     | "less\u{301}" | false
+  greek         | "λ"           | false
+  greek_ending  | "lessλ"       | false
+}
+
+type Fillers = List<Filler> where it.size <= 2
+type LaterWords = List<(Filler, LabelWord)> where it.size <= 2
+
+fn check_first_word(before: [Filler], first: LabelWord, later: [(Filler, LabelWord)], end: Filler) {
+  label = before.map(each => "{each.typed}").join("")
+    + first.typed
+    + later.map(((gap, word)) => "{gap.typed}{word.typed}").join("")
+    + end.typed
+  expect summary("[A]\n{label}: two\ntotal: 1") == "A: {if first.deducts { -2 } else { 2 }} = 1"
+}
+
+test "only a label's first run of letters says whether it deducts" (
+  before: Fillers,
+  first: LabelWord,
+  later: LaterWords,
+  end: Filler,
+) {
+  check_first_word(before, first, later, end)
+}
+
+test "anything but a letter may stand on either side of a label's first word" {
+  filler = each(Filler.all)
+  check_first_word([filler], each(LabelWord.all), [(filler, :less)], filler)
+}
