@@ -65,8 +65,9 @@
   are applied. It's plain figures if it could be an entry's plain number, as "1340" and "6/8" could.
 - A line with two of the roles total, subtotal and less is a mistake. So is any other label that has
   "total" in it, unless the line is the total, as "grand total: total: 20" is.
-- A label's first word ends at a space, a hyphen or a comma. So "less-tithe" deducts, and
-  "less(tithe)" doesn't. An entry with two such labels is subtracted once.
+- A label's first word includes its accents, and may be in any script. So "lesś" doesn't deduct, and
+  nor does "a) less tithe", whose first word is "a". An entry with two labels that deduct is
+  subtracted once.
 - A subtotal needs an entry above it, since the heading or the last subtotal. The total's line
   doesn't interrupt those entries.
 - A name has to match exactly one list above its own, and a list can be carried only once. A name

@@ -79,10 +79,34 @@ pub fn parse(file_name: Str, contents: Str) -> Document {
   Document { lets, sections: outline.sections }
 }
 
+// Whether the colon between these two texts can end a label. Those in "2:13:4" can't.
+fn may_end_label(before: Str, after: Str, needs_space: Bool) -> Bool {
+  (next, _) = after.bytes.decode_char(0) else return true
+  is_in_figures = next.is_digit() and before.bytes.last() is some(last) and last.is_digit()
+  next.is_space() or not (is_in_figures or needs_space)
+}
+
 // A line may have several labels, as "folio 2: cod: a hundred" does.
+fn typed_labels(text: Str, needs_space: Bool) -> List<Text> {
+  var found = List<Text>(), label = "", rest = text
+  while rest.cut(':') is (before, some(after)) {
+    label.add(before)
+    if may_end_label(before, after, needs_space) {
+      found.push(unicode.trim(label))
+      label.clear()
+    } else {
+      label.push(':')
+    }
+
+    rest = after
+  }
+
+  found
+}
+
+// The keys of the labels, any of which can give the line a role.
 fn labels(text: Str) -> List<Text> {
-  (before, some(_)) = text.cut_last(':') else return []
-  before.split(':').map(label => letters.key(unicode.trim(label)))
+  typed_labels(text, needs_space: false).map(label => letters.key(label))
 }
 
 // The brackets that end a line such as "folio 2: [torn]: [Rents: [sic]]", from after its last
@@ -120,21 +144,17 @@ fn resembles_total(line: Line) -> Bool {
 
 // The phrase is cut off first, since it may have "less" and a colon of its own.
 fn is_deduction(line: Line, phrase: Str) -> Bool {
-  labels(line.text.trim_suffix(phrase)).any(label => label.words().first() == "less")
-}
-
-// Whether the colon between these two texts can end a label. Those in "2:13:4" can't.
-fn may_end_label(system: Grammar, before: Str, after: Str) -> Bool {
-  (next, _) = after.bytes.decode_char(0) else return true
-  is_in_figures = next.is_digit() and before.bytes.last() is some(last) and last.is_digit()
-  next.is_space() or not (is_in_figures or system.has_colon())
+  labels(line.text.trim_suffix(phrase)).any(label => letters.first_word(label) == "less")
 }
 
 // What the line's phrase may be: the whole line, and then what follows each label.
 fn possible_phrases(system: Grammar, line: Line) -> List<Text> {
   var phrases: List<Text> = [line.text], rest = line.text[..]
   while rest.cut(':') is (before, some(after)) {
-    if may_end_label(system, before, after) { phrases.push(unicode.trim(after)) }
+    if may_end_label(before, after, needs_space: system.has_colon()) {
+      phrases.push(unicode.trim(after))
+    }
+
     rest = after
   }
 
@@ -143,20 +163,7 @@ fn possible_phrases(system: Grammar, line: Line) -> List<Text> {
 
 // The labels that come before the line's phrase or carried name, as they were typed.
 fn labels_before(system: Grammar, line: Line, phrase: Str) -> List<Text> {
-  var found = List<Text>(), label = "", rest = line.text.trim_suffix(phrase)
-  while rest.cut(':') is (before, some(after)) {
-    label.add(before)
-    if may_end_label(system, before, after) {
-      found.push(unicode.trim(label))
-      label.clear()
-    } else {
-      label.push(':')
-    }
-
-    rest = after
-  }
-
-  found
+  typed_labels(line.text.trim_suffix(phrase), needs_space: system.has_colon())
 }
 
 // Whether no amount is lost by counting only this much of the line. Plain figures may be a date or

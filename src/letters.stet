@@ -31,3 +31,11 @@ expect key(" og-") == " og "
 pub fn bare(text: Str) -> Text { key(text).replace(" ", "") }
 
 expect bare("Four-Score,  and TEN") == "fourscoreandten"
+
+// The first run of letters, with their accents. It's empty if the text has no letter.
+pub fn first_word(text: Str) -> Str {
+  (_, rest) = unicode.split_prefix_where(text, next => not unicode.is_letter(next))
+  unicode.split_prefix_where(rest, next => unicode.is_letter(next) or is_mark(next)).0
+}
+
+expect first_word("1. [e\u{301}n]–to") == "e\u{301}n" and first_word("1340") == ""
