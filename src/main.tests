@@ -960,3 +960,42 @@ test "a deduction is subtracted, whatever comes before or after its less" with s
       """)
   })
 }
+
+test "a carried total may have a label in brackets" with scenarios {
+  with_samples(() => {
+    (label, total) = each(("[less]", 114), ("[torn]", 126))
+    text = "[Costs]\n6d\ntotal: 6d\n[Rents]\n10s\n{label}: [Costs]\ntotal: {total}"
+    expect test_of(pence, text) == prints("""
+      the text as written: fits
+        Costs: adds up to 6, as stated
+        Rents: adds up to {total}, as stated
+
+      Accepted: the text as written
+      """)
+  })
+}
+
+test "test tells deductions from labels that only resemble them, or an amount" with scenarios {
+  with_samples(() => {
+    text = """
+      [Costs]
+      1340: 6d
+      total:6d
+      [Rents]
+      3 acres more or less: 10s
+      Lessingham:2s
+      1. less tithe: 1s
+      less(toll): 1s
+      • Less–alms: 6d
+      [less]: [Costs]
+      total: 9s
+      """
+    expect test_of(pence, text) == prints("""
+      the text as written: fits
+        Costs: adds up to 6, as stated
+        Rents: adds up to 108, as stated
+
+      Accepted: the text as written
+      """)
+  })
+}
