@@ -299,3 +299,33 @@ test "anything but a letter may stand on either side of a label's first word" {
   filler = each(Filler.all)
   check_first_word([filler], each(LabelWord.all), [(filler, :less)], filler)
 }
+
+// What may be inside a pair of brackets.
+table Inside | typed: Str {
+  word       | "torn"
+  colon      | "folio 1: cod"
+  tight      | "folio:cod"
+  nested     | "rents [sic]"
+  both       | "rents: [sic]"
+  deep       | "[a: [b]]: c"
+}
+
+type Insides = List<Inside> where it.size <= 2
+
+test "a line in brackets is a heading just when no colon is outside them" (
+  others: Insides,
+  name: Inside,
+) {
+  colon = each(": ", ":", " : ")
+  line = (others + [name]).map(each => "[{each.typed}]").join(colon)
+  found = summary(
+    "[{name.typed}]\n1\ntotal: 1\n{if others.is_empty() { "" } else { "[B]" }}\n"
+      + "{line}\n2\ntotal: 3"
+  )
+  list = if others.is_empty() { "{name.typed}: 2 = 3" } else { "B: #0 + 2 = 3" }
+  expect found == "{name.typed}: 1 = 1; {list}"
+}
+
+// A stray closing bracket doesn't move a later colon into the brackets, or out of them.
+expect summary("[A]\n1\ntotal: 1\n[B]\n[a]]: [A]\ntotal: 1") == "A: 1 = 1; B: #0 = 1"
+expect summary("[a]] [b: c]\n1\ntotal: 1") == "a]] [b: c: 1 = 1"

@@ -159,3 +159,6 @@ test "each spelling of a disputed word has one value under each candidate" (
     }
   }
 }
+
+// Only a text has labels, so a colon doesn't keep a system's line from being a heading.
+expect complaint("[a]: [b]\none = 1\n[number]\ntwo = 2") == "accepted"
