@@ -74,6 +74,8 @@
   can't be a total or a subtotal.
 - Brackets may nest in a name, and a label may have its own, as in "folio 2: [torn]: [Rents]".
   Brackets that the system can read as a phrase are that phrase, and not a name.
+- In a text, a line with a colon outside all square brackets is never a heading. So "[less]: [Costs]"
+  is an entry, and "[Folio 1: cod]" is a heading. A "]" that closes nothing is ordinary text.
 - A colon with no space after it doesn't end a label if it's between digits, as in "2:13:4", or if
   the system spells anything with a colon. A line that can be read with its label ending in two
   places is a mistake. A hyphen settles it, as in "twa:-hund".

@@ -56,14 +56,15 @@ pub fn parse(file_name: Str, contents: Str) -> Document {
   // Every line after the `let` lines is in a list.
   claim if succeeds {
     result.sections.size > 0
-      and source.has_no_heading(source.lines(file_name, contents)[..result.lets.size])
+      and source.has_no_heading(source.lines(file_name, contents)[..result.lets.size], :text)
       and source.are_cut_from(
         result.sections,
         source.lines(file_name, contents)[result.lets.size..],
+        :text,
       )
   }
 
-  outline = source.outline(file_name, contents)
+  outline = source.outline(file_name, contents, :text)
   lets = outline.preamble.map(line => {
     text = line.text.strip_prefix("let ")
       else fail line.mistake("expected \"let WORD = VALUES\" or a heading such as [Rents]")

@@ -350,7 +350,7 @@ fn Builder.check_redefinitions(self, lines: [Line]) {
 
 // `lets` replace the values of the system's words, and `overrides` replace those in turn.
 pub fn parse(file_name: Str, contents: Str, lets: [Line] = [], overrides: [Line] = []) -> Grammar {
-  outline = source.outline(file_name, contents)
+  outline = source.outline(file_name, contents, :system)
   if outline.preamble is [line, ..] { fail line.mistake("expected a heading such as [digit]") }
   var builder = Builder { redefinitions: (lets + overrides).map(line => Redefinition(line)) }
   for section in outline.sections { builder.add_class(section) }

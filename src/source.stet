@@ -37,16 +37,30 @@ pub fn lines(file_name: Str, contents: Str) -> List<Line> {
 
 pub fn Line.mistake(self, message: Str) -> Mistake { Mistake { place: @place, message } }
 
-// The name in a line such as `[digit]`.
-fn Line.heading(self) -> Str? {
-  unicode.trim(try (try @text.strip_prefix("[")).strip_suffix("]"))
+pub type FileKind = system | text
+
+fn has_colon_outside_brackets(text: Str) -> Bool {
+  var depth = 0
+  for byte in text.bytes {
+    if byte == ':' and depth == 0 { return true }
+    if byte == '[' { depth += 1 }
+    if byte == ']' and depth > 0 { depth -= 1 }
+  }
+
+  false
+}
+
+// The name in a line such as `[digit]`. In a text, "[less]: [Costs]" is an entry with a label.
+fn Line.heading(self, kind: FileKind) -> Str? {
+  name = try (try @text.strip_prefix("[")).strip_suffix("]")
+  if kind is :text and has_colon_outside_brackets(@text) { none } else { unicode.trim(name) }
 }
 
 pub data Section { name: Text, heading: Line, lines: List<Line> = [] }
 pub data Outline { preamble: List<Line> = [], sections: List<Section> = [] }
 
-pub spec fn has_no_heading(run: [Line]) -> Bool {
-  every line in run { line.heading() is none }
+pub spec fn has_no_heading(run: [Line], kind: FileKind) -> Bool {
+  every line in run { line.heading(kind) is none }
 }
 
 spec fn joined(sections: [Section]) -> [Line] {
@@ -62,26 +76,26 @@ proof fn joined_ends_with_last(sections: [Section]) {
 }
 
 // Whether the sections are these lines in order, cut before each heading and nowhere else.
-pub spec fn are_cut_from(sections: [Section], all: [Line]) -> Bool {
+pub spec fn are_cut_from(sections: [Section], all: [Line], kind: FileKind) -> Bool {
   joined(sections) == all and every section in sections {
-    section.heading.heading() is not none and has_no_heading(section.lines)
+    section.heading.heading(kind) is not none and has_no_heading(section.lines, kind)
   }
 }
 
 // Groups a file's lines under their headings.
-pub fn outline(file_name: Str, contents: Str) -> Outline {
+pub fn outline(file_name: Str, contents: Str, kind: FileKind) -> Outline {
   spec supplied = lines(file_name, contents)
   claim result.preamble.is_prefix_of(supplied)
-  claim has_no_heading(result.preamble)
-  claim are_cut_from(result.sections, supplied[result.preamble.size..])
+  claim has_no_heading(result.preamble, kind)
+  claim are_cut_from(result.sections, supplied[result.preamble.size..], kind)
 
   var found = Outline {}
   all = lines(file_name, contents)
   for at, line in all {
-    invariant are_cut_from(found.sections, all[found.preamble.size..at])
+    invariant are_cut_from(found.sections, all[found.preamble.size..at], kind)
 
     spec before = found.sections
-    if line.heading() is some(name) {
+    if line.heading(kind) is some(name) {
       found.sections.push(Section { name, heading: line })
     } else if edit found.sections.last() is some(section) {
       section.lines.push(line)
@@ -101,7 +115,7 @@ pub fn outline(file_name: Str, contents: Str) -> Outline {
 test "comments, blank lines and a byte-order mark are skipped" {
   found = lines("f", "\u{feff}[ digit ]\r\n\r\n# all\n one = 1  # first")
   expect found.map(line => "{line.place} {line.text}") == ["f:1 [ digit ]", "f:4 one = 1"]
-  expect found[0].heading() == "digit" and found[1].heading() is none
+  expect found[0].heading(:system) == "digit" and found[1].heading(:system) is none
 }
 
 test "every kind of line break ends a line and its comment, and counts once" {
