@@ -999,3 +999,49 @@ test "test tells deductions from labels that only resemble them, or an amount" w
       """)
   })
 }
+
+test "figures get a line if the report would write their plain number differently" with scenarios {
+  with_samples(() => {
+    text = """
+      [Rents]
+      the mill: 13/4
+      the meadow: 1 1/2
+      subtotal: 4.75
+      the croft: 6/8
+      total: 240
+      """
+    expect test_of(pence, text) == rejects("""
+      the text as written: doesn't fit
+        Rents, subtotal on line 4: adds up to 4 3/4, as stated
+          taking "13/4" on line 2 as the plain number 3 1/4
+          taking "4.75" on line 4 as the plain number 4 3/4
+        Rents: adds up to 5 1/2, which is 234 1/2 short of the stated 240
+          taking "6/8" on line 5 as the plain number 3/4
+      """)
+  })
+}
+
+test "figures get a line if only another candidate can read them" with scenarios {
+  with_samples(() => {
+    system = """
+      [radix]
+      base = 8 or 10
+      [digit]
+      0..9
+      [number]
+      <digit> = digit if digit < base
+      <a:digit><b:digit> = a * base + b if a < base and b < base
+      """
+    expect test_of(system, "[Tally]\n19\n10\ntotal: 29\n") == prints("""
+      base = 8: doesn't fit
+        Tally: adds up to 27, which is 2 short of the stated 29
+          taking "19" on line 2 as the plain number 19
+          taking "29" on line 4 as the plain number 29
+
+      base = 10: fits
+        Tally: adds up to 29, as stated
+
+      Accepted: base = 10
+      """)
+  })
+}
