@@ -7,6 +7,8 @@ import ./grammar_file
 import ./verdict
 
 const system = """
+  [figures]
+  900..900
   [word]
   two = 2
   few = 1
@@ -20,9 +22,23 @@ const system = """
   [number]
   <word>
   <word> short = word - heap
+  6/2 = 2
+  <figures> = figures - 898 if heap < 3
   """
 
-type Phrase = two | few | odd | even | heap | two_short | even_short
+table Phrase  | text: Str {
+  two         | "two"
+  few         | "few"
+  odd         | "odd"
+  even        | "even"
+  heap        | "heap"
+  two_short   | "two short"
+  even_short  | "even short"
+  ratio       | "4/2"
+  padded      | "03"
+  spelled     | "6/2"
+  conditional | "900"
+}
 
 fn Phrase.values(self, heap: Int) -> List<Int> {
   match self {
@@ -33,7 +49,15 @@ fn Phrase.values(self, heap: Int) -> List<Int> {
     :heap => [heap]
     :two_short => if heap == 2 { [0] } else { [] }
     :even_short => if heap == 2 { [0, 2] } else { [1] }
+    :ratio | :spelled => [2]
+    :padded => [3]
+    :conditional => if heap == 2 { [2] } else { [900] }
   }
+}
+
+// Whether it's a plain number that the report writes another way, or that the other heap can read.
+fn Phrase.is_surprising(self, heap: Int) -> Bool {
+  self is :ratio | :padded or (self is :conditional and heap == 3)
 }
 
 // What a scribe, whose heap is 2, means to write.
@@ -55,8 +79,6 @@ fn Meant.value(self) -> Int {
 
 type Written { phrase: Phrase, line: Int }
 
-fn Phrase.text(self) -> Text { @name.replace("_", " ") }
-
 type ModelSum {
   name: Text = "",
   plain: Int = 0,
@@ -69,7 +91,7 @@ type ModelSum {
 type Scribe { lines: List<Text>, sums: List<ModelSum> = [], uncarried: List<Size> = [] }
 
 fn Scribe.write(edit self, label: Str, phrase: Phrase) -> Written {
-  @lines.push("{label}: {phrase.text()}")
+  @lines.push("{label}: {phrase.text}")
   Written { phrase, line: @lines.size }
 }
 
@@ -136,7 +158,7 @@ fn fits(sums: [ModelSum], heap: Int, chosen: [List<Int>]) -> Bool {
   })
 }
 
-fn Written.taking(self) -> Text { "    taking \"{@phrase.text()}\" on line {@line} as " }
+fn Written.taking(self) -> Text { "    taking \"{@phrase.text}\" on line {@line} as " }
 
 // The reading that the report says it took, or the phrase's only one.
 fn Written.shown(self, heap: Int, report: [Text]) -> Int? {
@@ -148,6 +170,10 @@ fn Written.shown(self, heap: Int, report: [Text]) -> Int? {
 }
 
 fn Written.choice(self, heap: Int, report: [Text]) -> List<Text> {
+  if @phrase.is_surprising(heap) {
+    return ["{@taking()}the plain number {@phrase.values(heap)[0]}"]
+  }
+
   if @phrase.values(heap).size < 2 { return [] }
   ["{@taking()}{@shown(heap, report) else panic("no reading is shown for line {@line}")}"]
 }
@@ -168,7 +194,7 @@ fn check_paragraph(sums: [ModelSum], heap: Int, report: [Text]) {
   for at, sum in sums {
     readings = sum.stated.phrase.values(heap)
     complaints = sum.unreadable(sums, heap).map(each => {
-      "  {sum.name}: \"{each.phrase.text()}\" on line {each.line} has no reading"
+      "  {sum.name}: \"{each.phrase.text}\" on line {each.line} has no reading"
     })
 
     if not complaints.is_empty() {
