@@ -85,7 +85,8 @@
 - `test` rejects a candidate under which a phrase has no reading. If the phrase has none under any
   candidate, that's a mistake in the text, and so is disputing a word that no phrase depends on.
 - An entry in figures is taken as a plain decimal number only if the system can't read it under the
-  candidate that's being tried.
+  candidate that's being tried. Its "taking" line, if it gets one, goes where an ambiguous phrase's
+  would. So there's none for the entries of a sum that has no reading.
 - When no choice of readings fits, each stated amount takes a reading that makes its own sum exact,
   or else the nearest. If several are as good, the sum that counts it takes the one that suits it.
 - A sum with several phrases that have no reading names the first that it counts, or else the one

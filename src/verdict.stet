@@ -7,13 +7,23 @@ import ./glossary { Glossary }
 import ./tally { Tally }
 import ./usage { Usage }
 
-fn choice_made(entry: Entry, value: Fraction, candidate: Usage) -> List<Text> {
-  if audit.values_of(entry, candidate).all(other => other == value) { return [] }
-  ["    taking \"{entry.phrase}\" on line {entry.line} as {value}"]
+fn taking(entry: Entry, meaning: Str) -> List<Text> {
+  ["    taking \"{entry.phrase}\" on line {entry.line} as {meaning}"]
 }
 
-// Says which reading was taken for each phrase that the candidate leaves ambiguous. A stated amount
-// is left to the sum that states it.
+fn choice_made(entry: Entry, value: Fraction, candidate: Usage) -> List<Text> {
+  if entry.possibilities.any(each => candidate.settles(each.usage)) {
+    is_ambiguous = audit.values_of(entry, candidate).any(other => other != value)
+    return if is_ambiguous { taking(entry, value.text()) } else { [] }
+  }
+
+  // It's a plain number here, so any possibilities are another candidate's.
+  may_mislead = entry.phrase != value.text() or not entry.possibilities.is_empty()
+  if may_mislead { taking(entry, "the plain number {value}") } else { [] }
+}
+
+// Says what was taken for each phrase that's ambiguous, or is a plain number that could mislead. A
+// stated amount is left to the sum that states it.
 fn choices_made(sum: Sum, counted: Tally, candidate: Usage) -> List<Text> {
   var lines = List<Text>()
   for at, term in sum.terms {
