@@ -1045,3 +1045,38 @@ test "figures get a line if only another candidate can read them" with scenarios
       """)
   })
 }
+
+test "--words doesn't give a word two meanings on one line" with scenarios {
+  with_samples(() => {
+    system = samples.system_text("english").replace("hundred = 100", "hundred = 100 or 120")
+    expect words_of(system, "[Ling]\nsixty\nforty\ntotal: 120") == rejects("""
+      the text as written: doesn't fit
+        Ling: adds up to 100 (one hundred), which is 20 (twenty) short of the stated 120 (one hundred and twenty)
+      """)
+  })
+}
+
+test "--words keeps to one meaning of a word in every list" with scenarios {
+  with_samples(() => {
+    system = """
+      [digit]
+      one = 1
+      two = 2
+      [decade]
+      twenty = 20
+      forty = 40
+      [unit]
+      hundred = 100 or 120
+      [number]
+      <decade>
+      <digit> hundred = digit * hundred
+      <digit> hundred and <decade> = digit * hundred + decade
+      """
+    text = "[Cod]\n200\ntotal: 240\n[Ling]\nforty\nforty\ntwenty\ntotal: 120\n"
+    expect words_of(system, text) == rejects("""
+      the text as written: doesn't fit
+        Cod: adds up to 200 (two hundred), which is 40 (forty) short of the stated 240 (two hundred and forty)
+        Ling: adds up to 100 (one hundred), which is 20 (twenty) short of the stated 120 (one hundred and twenty)
+      """)
+  })
+}
