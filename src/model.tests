@@ -102,6 +102,10 @@ fn Dialect.assumptions(self, dependence: Dependence) -> Text {
   }
 }
 
+fn Dialect.is_named(self, candidate: Str) -> Bool {
+  Dependence.all.any(dependence => @assumptions(dependence) == candidate)
+}
+
 type Utterance {
   marked: Text,  // Its text, with a + where parts are joined.
   value: F64,    // Floats are exact here, since every value is small and only ever halved.
@@ -378,8 +382,7 @@ fn check_dispute(generated: System, plans: Plans) {
   trials = dispute.trials(system, accounts.parse("text", text).read(system))
   var matched = Set<Text>()
   for dialect in dialects {
-    names = Dependence.all.map(dependence => dialect.assumptions(dependence))
-    own = trials.filter(trial => names.has(trial.candidate.text()))
+    own = trials.filter(trial => dialect.is_named(trial.candidate.text()))
     spoken = generated.utterances(dialect)
     expect own.map(trial => trial.is_accepted) == [lists.all(list => list.comes_out(spoken))]
     matched.add(own[0].candidate.text())
@@ -444,10 +447,13 @@ fn check_glossary(generated: System) {
   var values = generated.readings().map(each => each.utterance.value)
   values.sort_by(value => value)
   values.dedup()
-  for dialect in dialects {
-    names = Dependence.all.map(dependence => dialect.assumptions(dependence))
-    [candidate] = grammar.usages(system.words()).filter(each => names.has(each.text()))
-      else panic("a dialect is one candidate")
+
+  // A text may depend on neither word, on the heap, or on both.
+  open = system.words().filter(word => word.is_spelled("heap") or word.is_spelled("stack"))
+  for candidate in List.filled_by(open.size + 1, n => grammar.usages(open[..n])).join([]) {
+    // The dialects are in the order of the words' meanings, so this has the first of any others.
+    dialect = dialects.first_where(each => each.is_named(candidate.text()))
+      else panic("a candidate has a dialect")
     spoken = generated.utterances(dialect)
     for value in spread(values, 10) {
       phrase = words.phrase(exact(value), candidate)
