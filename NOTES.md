@@ -17,8 +17,8 @@
    at once.
 4. A candidate that has such a choice of readings is never rejected.
 5. Nothing is ever rounded, however large the number or small the fraction.
-6. A word means one thing throughout a phrase or a text, and the units that are built on it follow
-   that meaning.
+6. A disputed word means one thing throughout a phrase or a text, and throughout each paragraph of
+   its report. The units that are built on it follow that meaning.
 7. I'm told that a system has no phrase for a number only if it has none.
 8. Adding a copy of a rule below it, with hyphens for the spaces in its pattern, changes nothing that
    `read`, `draw` or `test` prints.
@@ -96,4 +96,6 @@
 - `--words` gives the phrase that `say` would if it had the text's `let` lines and any `--let`. If
   that phrase can't mean the amount under a candidate, the search is made again with only the
   candidate's meanings. If that finds none, the amount keeps just its figures.
-- In a phrase from `--words`, a word that the text doesn't depend on may have any of its meanings.
+- In a phrase from `--words`, a word that the text doesn't depend on has the first meaning on its
+  line, as if the candidate had chosen it. The candidate's name leaves it out. So an amount that only
+  a later meaning could express keeps just its figures.

@@ -9,8 +9,12 @@ pub type Glossary {
   system: Grammar,
   // A search takes milliseconds, and most amounts come up again under the next candidate.
   known: Map<(Fraction, Usage), Gloss?> = Map(),
+  completions: Map<Usage, Usage> = Map(),  // By candidate.
 }
   claim every key, gloss in @known { gloss == search(@system, key.0, key.1) }
+  claim every candidate, meant in @completions {
+    meant.settles(candidate) and meant == @system.completed(candidate)
+  }
 
 pub fn Glossary.new(take system: Grammar) -> Glossary { Glossary { system } }
 
@@ -18,6 +22,10 @@ pub fn Glossary.new(take system: Grammar) -> Glossary { Glossary { system } }
 type Gloss { text: Text, usages: List<Usage> }
 
 fn Gloss.suits(self, candidate: Usage) -> Bool {
+  claim every fewer: Usage {
+    if result and candidate.settles(fewer) { @usages.any(needed => fewer.agrees_with(needed)) }
+  }
+
   @usages.any(needed => candidate.agrees_with(needed))
 }
 
@@ -33,9 +41,16 @@ fn Glossary.look_up(edit self, amount: Fraction, chosen: Usage) -> Gloss? {
   @known.get_or_insert_by((amount, chosen), () => search(@system, amount, chosen))
 }
 
+fn Glossary.complete(edit self, candidate: Usage) -> Usage {
+  claim result.settles(candidate) and result == @system.completed(candidate)
+
+  @completions.get_or_insert_by(candidate, () => @system.completed(candidate))
+}
+
 // The phrase that `say` would choose for the amount, if there is one. That may need a meaning which
 // the candidate denies, as "two hundred" does for 240 where a hundred is 100. Then it's the one
-// that `say` would choose with only the candidate's meanings.
+// that `say` would choose with only the candidate's meanings. A word that the candidate leaves open
+// has its first meaning, so that all of a paragraph's phrases agree about it.
 pub fn Glossary.phrase(edit self, amount: Fraction, candidate: Usage) -> Text? {
   // Someone who gives the words the candidate's meanings can read the phrase as this amount.
   claim if result is some(text) {
@@ -44,10 +59,18 @@ pub fn Glossary.phrase(edit self, amount: Fraction, candidate: Usage) -> Text? {
     }
   }
 
+  // They needn't change any other word's meaning from one phrase to the next.
+  claim if result is some(text) and @system.completed(candidate) returns all {
+    any found in reader.analyze(@system, text).derivations {
+      found.amount == amount and all.agrees_with(found.usage)
+    }
+  }
+
   if amount.is_negative() { return none }
   usual = try @look_up(amount, Usage())
-  if usual.suits(candidate) { return usual.text }
-  other = try @look_up(amount, candidate)
-  if not other.suits(candidate) { panic("a phrase didn't read back under its candidate") }
+  meant = @complete(candidate)
+  if usual.suits(meant) { return usual.text }
+  other = try @look_up(amount, meant)
+  if not other.suits(meant) { panic("a phrase didn't read back under its candidate") }
   other.text
 }

@@ -96,3 +96,18 @@ pub fn usages(words: [Word]) -> List<Usage> {
 
   selections(words.map(word => word.senses)).map(selection => selection.usage)
 }
+
+// Adds to `chosen` the first meaning of each word that it leaves open. The words go from the top of
+// the file, so a word's units are settled before it is.
+pub fn Grammar.completed(self, chosen: Usage) -> Usage {
+  claim result.settles(chosen)
+  claim every word in @words() { word.is_settled_by(result) }
+
+  var all = chosen
+  for word in @words() {
+    all = word.senses.filter_map(sense => all.merge(sense.usage)).first()
+      else panic("a word has a value under each meaning of its units")
+  }
+
+  all
+}

@@ -870,10 +870,31 @@ test "in place of say's phrase, --words prefers one that's clear under the candi
   })
 }
 
-test "--words may use any meaning of a word that the text doesn't depend on" with scenarios {
+test "--words uses the first meaning of a word that the text doesn't depend on" with scenarios {
   with_samples(() => {
-    expect words_of("[number]\nhundred = 100 or 120", "[Cod]\n120\ntotal: 120").stdout
-      .contains("\n  Cod: adds up to 120 (hundred), as stated\n")
+    (values, shown) = each(("120 or 100", "120 (hundred)"), ("100 or 120", "120"))
+    expect words_of("[number]\nhundred = {values}", "[Cod]\n120\ntotal: 120") == prints("""
+      the text as written: fits
+        Cod: adds up to {shown}, as stated
+
+      Accepted: the text as written
+      """)
+  })
+}
+
+test "a word's first meaning follows the candidate, if it's built on one of its words"
+    with scenarios {
+  with_samples(() => {
+    system = "[number]\nheap = 2 or 3\nstack = 2 heap or 4"
+    expect words_of(system, "[Hay]\nheap\nheap\ntotal: 4") == prints("""
+      heap = 2: fits
+        Hay: adds up to 4 (stack), as stated
+
+      heap = 3: doesn't fit
+        Hay: adds up to 6 (stack), which is 2 over the stated 4
+
+      Accepted: heap = 2
+      """)
   })
 }
 
