@@ -2,12 +2,7 @@
 
 ## Open questions
 
-- Should `--words` give `say`'s phrase even where that needs a meaning that the candidate denies?
-  With "hundred = 100 or 120", `say` gives "two hundred" for 240, which is 200 in the paragraph for
-  hundred = 100. Rules 1 and 6 outrank that, so there it's "two hundred and forty".
-- Should `--words` mark a phrase that has other readings too, as in "78 (two less than four score)"?
-  `say` lists them, by rule 2. The report doesn't, since the option may only add phrases, and the
-  figure says which reading is meant, as it does on a "taking" line.
+None.
 
 ## Rules that must always hold
 
@@ -21,7 +16,7 @@
    its report. The units that are built on it follow that meaning.
 7. I'm told that a system has no phrase for a number only if it has none.
 8. Adding a copy of a rule below it, with hyphens for the spaces in its pattern, changes nothing that
-   `read`, `draw` or `test` prints.
+   `read`, `draw` or `test` prints, apart from the phrases that `--words` adds.
 9. A stated amount has the same value where it's checked and where it's counted.
 10. `--words` only adds phrases. It changes no figure, no choice of readings, no verdict and no exit
     code.
