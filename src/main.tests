@@ -2,6 +2,8 @@
 import server/scenarios { CommandResult, run_command, write_file }
 import ./samples
 
+const sterling = samples.system_text("sterling")
+
 fn with_samples(scene: fn()) {
   scenarios.run(main, autostart: false, () => {
     for (name, contents) in samples.system_files { write_file(name, contents) }
@@ -549,62 +551,6 @@ test "a subtotal is still counted if one of its entries has no reading" with sce
   })
 }
 
-const pence = """
-  [pence unit]
-  d = 1
-  [shilling unit]
-  s = 12 d
-  [pound unit]
-  li = 20 s
-  [mark unit]
-  mark | marks = 2/3 li
-  [count]
-  1..999
-  [pence]
-  <count><pence unit> = count * pence unit
-  [shillings]
-  <count><shilling unit> = count * shilling unit
-  <count><shilling unit> <pence> = count * shilling unit + pence if pence < shilling unit
-  <pence>
-  [number]
-  <count> <pound unit> <shillings> = count * pound unit + shillings if shillings < pound unit
-  <shillings>
-  <count> <mark unit> = count * mark unit
-  <count> <mark unit> <shillings> = count * mark unit + shillings if shillings < mark unit
-  half a <mark unit> = mark unit / 2
-  """
-
-test "test checks a whole account" with scenarios {
-  with_samples(() => {
-    text = """
-      let mark = 128 or 160
-      [Expenses]
-      the thatcher: half a mark
-      total: 6s 8d
-      [Receipts]
-      the mill: 2 marks
-      less tithe: 2s
-      subtotal: 1 li 4s 8d
-      the meadow: 7s 6d
-      less: [Expenses]
-      total: 1 li 5s 6d
-      """
-    expect test_of(pence, text) == prints("""
-      mark = 128: doesn't fit
-        Expenses: adds up to 64, which is 16 short of the stated 80
-        Receipts, subtotal on line 8: adds up to 232, which is 64 short of the stated 296
-        Receipts: adds up to 306, as stated
-
-      mark = 160: fits
-        Expenses: adds up to 80, as stated
-        Receipts, subtotal on line 8: adds up to 296, as stated
-        Receipts: adds up to 306, as stated
-
-      Accepted: mark = 160
-      """)
-  })
-}
-
 test "a carried total's reading is settled by the lists below, and shown once" with scenarios {
   with_samples(() => {
     text = """
@@ -647,7 +593,7 @@ test "a total with no reading is reported where it's stated and where it's count
       less: 1s 8d
       total: 20s
       """
-    expect test_of(pence, text) == prints("""
+    expect test_of(sterling, text) == prints("""
       mark = 96: doesn't fit
         Rents: "1 mark 8s 4d" on line 4 has no reading
         Balance, subtotal on line 7: "1 mark 8s 4d" on line 4 has no reading
@@ -676,7 +622,7 @@ test "a sum names the first phrase that it counts with no reading" with scenario
   with_samples(() => {
     text = "let mark = 96 or 160\n[A]\n1d\ntotal: 1 mark 8s\n"
       + "[B]\ntotal: 2 marks 8s\na: [A]\n3 marks 8s"
-    expect test_of(pence, text).stdout.contains(`  B: "1 mark 8s" on line 4 has no reading`)
+    expect test_of(sterling, text).stdout.contains(`  B: "1 mark 8s" on line 4 has no reading`)
   })
 }
 
@@ -704,28 +650,15 @@ fn words_of(system: Str, text: Str) -> CommandResult {
 
 test "--words gives a phrase for each amount of a subtotal or a total" with scenarios {
   with_samples(() => {
-    text = """
-      let mark = 128 or 160
-      [Expenses]
-      the thatcher: half a mark
-      total: 6s 8d
-      [Receipts]
-      the mill: 2 marks
-      less tithe: 2s
-      subtotal: 1 li 4s 8d
-      the meadow: 7s 6d
-      less: [Expenses]
-      total: 1 li 5s 6d
-      """
-    expect words_of(pence, text) == prints("""
+    expect run_command("test sterling.txt manor.txt --words") == prints("""
       mark = 128: doesn't fit
         Expenses: adds up to 64 (5s 4d), which is 16 (1s 4d) short of the stated 80 (6s 8d)
-        Receipts, subtotal on line 8: adds up to 232 (19s 4d), which is 64 (5s 4d) short of the stated 296 (1 li 4s 8d)
+        Receipts, subtotal on line 11: adds up to 232 (19s 4d), which is 64 (5s 4d) short of the stated 296 (1 li 4s 8d)
         Receipts: adds up to 306 (1 li 5s 6d), as stated
 
       mark = 160: fits
         Expenses: adds up to 80 (6s 8d), as stated
-        Receipts, subtotal on line 8: adds up to 296 (1 li 4s 8d), as stated
+        Receipts, subtotal on line 11: adds up to 296 (1 li 4s 8d), as stated
         Receipts: adds up to 306 (1 li 5s 6d), as stated
 
       Accepted: mark = 160
@@ -736,7 +669,7 @@ test "--words gives a phrase for each amount of a subtotal or a total" with scen
 test "--words gives say's phrase for a stated amount, and not the scribe's" with scenarios {
   with_samples(() => {
     text = "[Folio 12]\nthe mill: 2s\nthe meadow: 18\ntotal: 30d\n"
-    expect test_of(pence, text, "test --words s.txt t.txt") == rejects("""
+    expect test_of(sterling, text, "test --words s.txt t.txt") == rejects("""
       the text as written: doesn't fit
         Folio 12: adds up to 42 (3s 6d), which is 12 (1s) over the stated 30 (2s 6d)
       """)
@@ -746,12 +679,12 @@ test "--words gives say's phrase for a stated amount, and not the scribe's" with
 test "--words leaves in figures an amount that's below zero or has no phrase" with scenarios {
   with_samples(() => {
     text = "[Owing]\n1s\nless: 2s\ntotal: 6d\n[Quit]\n1s\nless: 12d\ntotal: 0\n"
-      + "[Odd]\n12 1/2\ntotal: 1s\n"
-    expect words_of(pence, text) == rejects("""
+      + "[Odd]\n12 1/3\ntotal: 1s\n"
+    expect words_of(sterling, text) == rejects("""
       the text as written: doesn't fit
         Owing: adds up to -12, which is 18 (1s 6d) short of the stated 6 (6d)
         Quit: adds up to 0, as stated
-        Odd: adds up to 12 1/2, which is 1/2 over the stated 12 (1s)
+        Odd: adds up to 12 1/3, which is 1/3 over the stated 12 (1s)
       """)
   })
 }
@@ -782,7 +715,7 @@ test "--words adds nothing to a taking line, and no line for an ambiguous phrase
 test "--words adds nothing to a sum that has no reading" with scenarios {
   with_samples(() => {
     text = "let mark = 96 or 160\n[Rents]\nthe mill: 1 li 1s 8d\ntotal: 1 mark 8s 4d\n"
-    expect words_of(pence, text) == prints("""
+    expect words_of(sterling, text) == prints("""
       mark = 96: doesn't fit
         Rents: "1 mark 8s 4d" on line 4 has no reading
 
@@ -908,7 +841,6 @@ test "--words follows either of two disputed words that are shown as one reading
 
 test "an amount with a colon between its units isn't cut to its last part" with scenarios {
   with_samples(() => {
-    system: Text = each(pence, samples.system_text("sterling"))
     (text, line, label) = each(
       (
         "let mark = 128 or 160\n[Rents]\nthe mill: 3 marks\nthe meadow: 8s:4d\ntotal: 2 li 4d\n",
@@ -917,13 +849,11 @@ test "an amount with a colon between its units isn't cut to its last part" with 
       ),
       ("[Rents]\nthe meadow: 8s: 4d\ntotal: 4d\n", 2, "8s"),
       ("[Rents]\nthe mill: 8d\ntotal: 6s: 8d\n", 3, "6s"),
-      (
-        "[Rents]\nthe mill: 8d\ntotal: 1 li:6s:8d\n",
-        3,
-        if system == pence { "6s" } else { "1 li" },
-      ),
+      ("[Rents]\nthe mill: 8d\ntotal: 1 li:6s:8d\n", 3, "1 li"),
+      // The system has no word "lb", so the first label that it reads comes later.
+      ("[Rents]\nthe mill: 8d\ntotal: 1 lb:6s:8d\n", 3, "6s"),
     )
-    expect test_of(system, text) == complains(
+    expect test_of(sterling, text) == complains(
       2,
       "t.txt:{line}: the label \"{label}\" is a phrase, and wouldn't be counted. "
         + "Make it part of the amount, or else reword it",
@@ -973,7 +903,7 @@ test "a formula may name a word by a spelling that isn't shared" with scenarios 
 test "a deduction is subtracted, whatever comes before or after its less" with scenarios {
   with_samples(() => {
     label = each("1. less tithe", "• less tithe", "[less] tithe", "less(tithe)", "less–tithe")
-    expect test_of(pence, "[Rents]\n3s\n{label}: 1s\ntotal: 2s") == prints("""
+    expect test_of(sterling, "[Rents]\n3s\n{label}: 1s\ntotal: 2s") == prints("""
       the text as written: fits
         Rents: adds up to 24, as stated
 
@@ -986,7 +916,7 @@ test "a carried total may have a label in brackets" with scenarios {
   with_samples(() => {
     (label, total) = each(("[less]", 114), ("[torn]", 126))
     text = "[Costs]\n6d\ntotal: 6d\n[Rents]\n10s\n{label}: [Costs]\ntotal: {total}"
-    expect test_of(pence, text) == prints("""
+    expect test_of(sterling, text) == prints("""
       the text as written: fits
         Costs: adds up to 6, as stated
         Rents: adds up to {total}, as stated
@@ -1011,7 +941,7 @@ test "test tells deductions from labels that only resemble them, or an amount" w
       [less]: [Costs]
       total: 9s
       """
-    expect test_of(pence, text) == prints("""
+    expect test_of(sterling, text) == prints("""
       the text as written: fits
         Costs: adds up to 6, as stated
         Rents: adds up to 108, as stated
@@ -1031,7 +961,7 @@ test "figures get a line if the report would write their plain number differentl
       the croft: 6/8
       total: 240
       """
-    expect test_of(pence, text) == rejects("""
+    expect test_of(sterling, text) == rejects("""
       the text as written: doesn't fit
         Rents, subtotal on line 4: adds up to 4 3/4, as stated
           taking "13/4" on line 2 as the plain number 3 1/4
