@@ -1,13 +1,15 @@
-// These tests run the real main on a simulated machine that holds the sample files.
+// These tests run the real main on a simulated machine.
 import server/scenarios { CommandResult, run_command, write_file }
 import ./samples
 
 const sterling = samples.system_text("sterling")
 
-fn with_samples(scene: fn()) {
-  scenarios.run(main, autostart: false, () => {
-    for (name, contents) in samples.system_files { write_file(name, contents) }
-    for (name, contents) in samples.text_files { write_file(name, contents) }
+fn on_machine(scene: fn()) { scenarios.run(main, autostart: false, () => scene()) }
+
+// The machine starts with these files from systems/ and texts/.
+fn with_samples(names: [Str], scene: fn()) {
+  on_machine(() => {
+    for name in names { write_file(name, samples.file(name)) }
     scene()
   })
 }
@@ -19,7 +21,7 @@ fn complains(exit_code: u8, message: Str) -> CommandResult {
 }
 
 test "read lists every reading, with its working" with scenarios {
-  with_samples(() => {
+  with_samples(["scores.txt"], () => {
     expect run_command("read scores.txt nine") == prints("9")
     expect run_command("read scores.txt two less than four twenties")
       == prints("40 = (4 - 2) × 20\n78 = 4 × 20 - 2")
@@ -31,7 +33,7 @@ test "read lists every reading, with its working" with scenarios {
 }
 
 test "draw shows the parts, and the units inside them" with scenarios {
-  with_samples(() => {
+  with_samples(["scores.txt"], () => {
     expect run_command("draw scores.txt a thousand and one") == prints("""
       Reading 1 of 2, where hundred = 100
       a thousand and one = 1000 + 1 = 1001
@@ -51,7 +53,7 @@ test "draw shows the parts, and the units inside them" with scenarios {
 }
 
 test "draw keeps the gaps that were typed between joined parts" with scenarios {
-  with_samples(() => {
+  with_samples(["danish.txt"], () => {
     expect run_command("draw danish.txt halvtred-sinds-tyve") == prints("""
       Reading 1 of 1
       halvtred sinds tyve = 2 1/2 × 20 = 50
@@ -63,7 +65,7 @@ test "draw keeps the gaps that were typed between joined parts" with scenarios {
 }
 
 test "a phrase with no reading exits with 1, and bad input with 2" with scenarios {
-  with_samples(() => {
+  with_samples(["scores.txt"], () => {
     expect run_command("read scores.txt four scone")
       == complains(1, `can't read "four scone": nothing fits at "scone"`)
     expect run_command("read x one") == complains(2, `"x": no such file or folder`)
@@ -74,7 +76,7 @@ test "a phrase with no reading exits with 1, and bad input with 2" with scenario
 }
 
 test "say builds phrases, and shows all the readings of an ambiguous one" with scenarios {
-  with_samples(() => {
+  with_samples(["danish.txt", "english.txt", "latin.txt"], () => {
     expect run_command("say latin.txt 78 -n 2") == prints("duodeoctoginta\nseptuaginta octo")
     expect run_command("say danish.txt 2 1/2") == prints("halvtredje")
     expect run_command("say danish.txt 1152")
@@ -97,7 +99,7 @@ test "say builds phrases, and shows all the readings of an ambiguous one" with s
 }
 
 test "a phrase reads back as it's printed, even if its pattern has a tab" with scenarios {
-  with_samples(() => {
+  on_machine(() => {
     write_file("tabbed", "[d]\none\t= 1\n[number]\n<a:d>\t<b:d>\t= a + b")
     expect run_command("say tabbed 2") == prints("one one")
     expect run_command("read tabbed one one") == prints("2 = 1 + 1")
@@ -105,7 +107,7 @@ test "a phrase reads back as it's printed, even if its pattern has a tab" with s
 }
 
 test "convert expresses each reading in the other system" with scenarios {
-  with_samples(() => {
+  with_samples(["danish.txt", "latin.txt", "scores.txt"], () => {
     expect run_command("convert scores.txt danish.txt two less than four twenties") == prints("""
       40 = (4 - 2) × 20
         fyrre
@@ -126,7 +128,7 @@ test "convert expresses each reading in the other system" with scenarios {
 }
 
 test "every command shows all of a phrase's many readings" with scenarios {
-  with_samples(() => {
+  on_machine(() => {
     values = List.filled_by(30, at => at + 1)
     write_file("vague", "[number]\nheap = {values.map(n => "{n}").join(" or ")}")
     write_file("figures", "[number]\n1..30")
@@ -143,7 +145,7 @@ test "every command shows all of a phrase's many readings" with scenarios {
 }
 
 test "convert goes on past the readings that have no phrase" with scenarios {
-  with_samples(() => {
+  with_samples(["latin.txt"], () => {
     write_file("vague", "[number]\nheap = 0 or 1 or 1 1/2 or 2")
     converted = """
       0, where heap = 0
@@ -161,7 +163,7 @@ test "convert goes on past the readings that have no phrase" with scenarios {
 }
 
 test "--let changes a word, and the units that are built on it" with scenarios {
-  with_samples(() => {
+  with_samples(["english.txt", "scores.txt"], () => {
     expect run_command("read scores.txt two thousand --let Hundreds=112")
       == prints("2240 = 2 × 1120, where hundred = 112")
     expect run_command("--let 'hundred = 6 twenty' say english.txt 1440")
@@ -179,7 +181,7 @@ test "--let changes a word, and the units that are built on it" with scenarios {
 }
 
 test "test reports every candidate against every list" with scenarios {
-  with_samples(() => {
+  with_samples(["scores.txt", "herring.txt"], () => {
     expect run_command("test scores.txt herring.txt") == prints("""
       hundred = 100: doesn't fit
         Herring: adds up to 608, which is 10 over the stated 598
@@ -202,7 +204,7 @@ test "test reports every candidate against every list" with scenarios {
 }
 
 test "test takes --let over the text's candidates, and exits with 1 if none fits" with scenarios {
-  with_samples(() => {
+  with_samples(["sterling.txt", "rents.txt"], () => {
     report = """
       mark = 120: doesn't fit
         Michaelmas: adds up to 420, which is 100 short of the stated 520
@@ -215,7 +217,7 @@ test "test takes --let over the text's candidates, and exits with 1 if none fits
 }
 
 test "test accepts every candidate that fits" with scenarios {
-  with_samples(() => {
+  with_samples(["scores.txt"], () => {
     write_file(
       "loose",
       "let hundred = 100 or 112 or 120 or 132\n"
@@ -242,7 +244,7 @@ test "test accepts every candidate that fits" with scenarios {
 }
 
 test "test reports on each of many lists, and on the reading of a total" with scenarios {
-  with_samples(() => {
+  with_samples(["scores.txt"], () => {
     write_file(
       "long",
       "[Eggs]\n78\ntotal: two less than four score\n".repeat(20) + "[Cod]\n1\ntotal: 2",
@@ -263,7 +265,7 @@ test "test reports on each of many lists, and on the reading of a total" with sc
 }
 
 test "test checks a text that has no disputed word" with scenarios {
-  with_samples(() => {
+  with_samples(["scores.txt"], () => {
     write_file("plain", "[Eggs]\nhalf dozen\nsix\ntotal: a dozen")
     expect run_command("test scores.txt plain") == prints("""
       the text as written: fits
@@ -275,7 +277,7 @@ test "test checks a text that has no disputed word" with scenarios {
 }
 
 test "a second --let for a word doesn't silently replace the first" with scenarios {
-  with_samples(() => {
+  with_samples(["scores.txt", "herring.txt"], () => {
     expect run_command("test scores.txt herring.txt --let hundred=120 --let hundred=100")
       == complains(2, `--let: "hundred" is given twice, so join its values with "or"`)
   })
@@ -289,7 +291,7 @@ fn Let.word(self) -> Text { @name.name.trim_suffix("s") }
 
 test "each supplied value is tried, unless --let overrides it or it's refused" (lets: Lets)
     with scenarios {
-  with_samples(() => {
+  with_samples(["scores.txt"], () => {
     var text = "", command = "test scores.txt text"
     for each in lets {
       definition = "{each.name.name}={each.value}"
@@ -322,7 +324,7 @@ test "each supplied value is tried, unless --let overrides it or it's refused" (
 const few_words = "[digit]\none = 1\ntwo = 2\nfour = 4\n[tens]\ntwenty = 20\n"
 
 test "rules that differ only in a gap give one reading, and a phrase each" with scenarios {
-  with_samples(() => {
+  on_machine(() => {
     write_file(
       "s",
       few_words + """
@@ -337,7 +339,7 @@ test "rules that differ only in a gap give one reading, and a phrase each" with 
 }
 
 test "a reading has the first of its spellings, at every depth" with scenarios {
-  with_samples(() => {
+  on_machine(() => {
     write_file(
       "s",
       few_words + """
@@ -365,7 +367,7 @@ test "a reading has the first of its spellings, at every depth" with scenarios {
 }
 
 test "a reading keeps its first place among others of the same value" with scenarios {
-  with_samples(() => {
+  on_machine(() => {
     write_file(
       "s",
       few_words + """
@@ -380,7 +382,7 @@ test "a reading keeps its first place among others of the same value" with scena
 }
 
 test "convert takes each meaning once, however many ways a rule is typed" with scenarios {
-  with_samples(() => {
+  on_machine(() => {
     write_file(
       "s",
       few_words + """
@@ -402,7 +404,7 @@ test "convert takes each meaning once, however many ways a rule is typed" with s
 }
 
 test "two disputed words that differ only in a gap may still differ in meaning" with scenarios {
-  with_samples(() => {
+  on_machine(() => {
     units = "[u]\nbig heap = 2 or 3\nbigheap = 2 or 4\n[w]\nheap = big heap\nHeap = bigheap\n"
     write_file("s", units + "[number]\n<w>\n<a:w> <b:w> = 10 * a + b")
 
@@ -415,7 +417,7 @@ test "two disputed words that differ only in a gap may still differ in meaning" 
 }
 
 test "every command refuses a disputed word that's defined twice" with scenarios {
-  with_samples(() => {
+  with_samples(["latin.txt"], () => {
     write_file("s", "[number]\nlong-hundred | c = 100 or 120\nlong hundred = 100 or 120\n")
     write_file("text", "[A]\nlong hundred\ntotal: 120")
     command = each(
@@ -440,7 +442,7 @@ fn rejects(lines: Str) -> CommandResult {
 }
 
 test "a deduction is shown at its own value, and may take a sum below zero" with scenarios {
-  with_samples(() => {
+  with_samples(["scores.txt"], () => {
     write_file("text", "[Cod]\n37 1/2\nless spoiled: two less than four score\ntotal: 1")
     expect run_command("test scores.txt text") == rejects("""
       the text as written: doesn't fit
@@ -474,7 +476,7 @@ fn test_of(system: Str, text: Str, command: Str = "test s.txt t.txt") -> Command
 }
 
 test "a slip in a subtotal is reported once, where it was made" with scenarios {
-  with_samples(() => {
+  on_machine(() => {
     text = """
       [Barley]
       total: 50
@@ -497,7 +499,7 @@ test "a slip in a subtotal is reported once, where it was made" with scenarios {
 }
 
 test "a subtotal can't be checked as one reading and counted as another" with scenarios {
-  with_samples(() => {
+  on_machine(() => {
     text = """
       [Cod]
       the Peter: two score
@@ -516,7 +518,7 @@ test "a subtotal can't be checked as one reading and counted as another" with sc
 
 test "of two readings that are as near, a subtotal takes the one that suits the total"
     with scenarios {
-  with_samples(() => {
+  on_machine(() => {
     (total, gap) = each((40, "19 over"), (78, "19 short of"))
     expect test_of(short_scores, "[Cod]\n59\nsubtotal: two less than four score\ntotal: {total}")
       == rejects("""
@@ -529,7 +531,7 @@ test "of two readings that are as near, a subtotal takes the one that suits the 
 }
 
 test "a subtotal is still counted if one of its entries has no reading" with scenarios {
-  with_samples(() => {
+  on_machine(() => {
     text = """
       let hundred = 100 or 120
       [Cod]
@@ -552,7 +554,7 @@ test "a subtotal is still counted if one of its entries has no reading" with sce
 }
 
 test "a carried total's reading is settled by the lists below, and shown once" with scenarios {
-  with_samples(() => {
+  on_machine(() => {
     text = """
       [Folio 1: total catch]
       the Peter: two less than four score
@@ -581,7 +583,7 @@ test "a carried total's reading is settled by the lists below, and shown once" w
 }
 
 test "a total with no reading is reported where it's stated and where it's counted" with scenarios {
-  with_samples(() => {
+  on_machine(() => {
     text = """
       let mark = 96 or 160
       [Rents]
@@ -610,7 +612,7 @@ test "a total with no reading is reported where it's stated and where it's count
 }
 
 test "a list can't be carried twice" with scenarios {
-  with_samples(() => {
+  on_machine(() => {
     text = "[Cod]\ntwo\ntotal: two\n[Spring]\ncod: [Cod]\ntotal: two\n"
       + "[Year]\nspring: [Spring]\ncod: [Cod]\ntotal: four\n"
     expect test_of(short_scores, text)
@@ -619,7 +621,7 @@ test "a list can't be carried twice" with scenarios {
 }
 
 test "a sum names the first phrase that it counts with no reading" with scenarios {
-  with_samples(() => {
+  on_machine(() => {
     text = "let mark = 96 or 160\n[A]\n1d\ntotal: 1 mark 8s\n"
       + "[B]\ntotal: 2 marks 8s\na: [A]\n3 marks 8s"
     expect test_of(sterling, text).stdout.contains(`  B: "1 mark 8s" on line 4 has no reading`)
@@ -627,7 +629,7 @@ test "a sum names the first phrase that it counts with no reading" with scenario
 }
 
 test "the sample account gives the report that README.md shows" with scenarios {
-  with_samples(() => {
+  with_samples(["sterling.txt", "manor.txt"], () => {
     expect run_command("test sterling.txt manor.txt") == prints("""
       mark = 128: doesn't fit
         Expenses: adds up to 64, which is 16 short of the stated 80
@@ -649,7 +651,7 @@ fn words_of(system: Str, text: Str) -> CommandResult {
 }
 
 test "--words gives a phrase for each amount of a subtotal or a total" with scenarios {
-  with_samples(() => {
+  with_samples(["sterling.txt", "manor.txt"], () => {
     expect run_command("test sterling.txt manor.txt --words") == prints("""
       mark = 128: doesn't fit
         Expenses: adds up to 64 (5s 4d), which is 16 (1s 4d) short of the stated 80 (6s 8d)
@@ -667,7 +669,7 @@ test "--words gives a phrase for each amount of a subtotal or a total" with scen
 }
 
 test "--words gives say's phrase for a stated amount, and not the scribe's" with scenarios {
-  with_samples(() => {
+  on_machine(() => {
     text = "[Folio 12]\nthe mill: 2s\nthe meadow: 18\ntotal: 30d\n"
     expect test_of(sterling, text, "test --words s.txt t.txt") == rejects("""
       the text as written: doesn't fit
@@ -677,7 +679,7 @@ test "--words gives say's phrase for a stated amount, and not the scribe's" with
 }
 
 test "--words leaves in figures an amount that's below zero or has no phrase" with scenarios {
-  with_samples(() => {
+  on_machine(() => {
     text = "[Owing]\n1s\nless: 2s\ntotal: 6d\n[Quit]\n1s\nless: 12d\ntotal: 0\n"
       + "[Odd]\n12 1/3\ntotal: 1s\n"
     expect words_of(sterling, text) == rejects("""
@@ -690,7 +692,7 @@ test "--words leaves in figures an amount that's below zero or has no phrase" wi
 }
 
 test "--words gives zero and a fraction their phrases, if the system has them" with scenarios {
-  with_samples(() => {
+  on_machine(() => {
     expect words_of(samples.system_text("english"), "[Eggs]\n1/2\ntotal: 0") == rejects("""
       the text as written: doesn't fit
         Eggs: adds up to 1/2 (a half), which is 1/2 (a half) over the stated 0 (zero)
@@ -699,7 +701,7 @@ test "--words gives zero and a fraction their phrases, if the system has them" w
 }
 
 test "--words adds nothing to a taking line, and no line for an ambiguous phrase" with scenarios {
-  with_samples(() => {
+  on_machine(() => {
     (entry, total, phrase) = each(("two", 80, "four score"), ("0", 78, "two less than four score"))
     text = "[Cod]\nthe Peter: two less than four score\nthe Anne: {entry}\ntotal: {total}\n"
     expect words_of(short_scores, text) == prints("""
@@ -713,7 +715,7 @@ test "--words adds nothing to a taking line, and no line for an ambiguous phrase
 }
 
 test "--words adds nothing to a sum that has no reading" with scenarios {
-  with_samples(() => {
+  on_machine(() => {
     text = "let mark = 96 or 160\n[Rents]\nthe mill: 1 li 1s 8d\ntotal: 1 mark 8s 4d\n"
     expect words_of(sterling, text) == prints("""
       mark = 96: doesn't fit
@@ -728,7 +730,7 @@ test "--words adds nothing to a sum that has no reading" with scenarios {
 }
 
 test "--words is a mistake with any other command" with scenarios {
-  with_samples(() => {
+  on_machine(() => {
     write_file("s.txt", short_scores)
     outcome = run_command(
       each(
@@ -744,13 +746,13 @@ test "--words is a mistake with any other command" with scenarios {
 }
 
 test "--help lists --words" with scenarios {
-  with_samples(() => {
+  on_machine(() => {
     expect run_command(each("--help", "test --help")).stdout.contains("\n  --words ")
   })
 }
 
 test "a phrase from --words means its amount under the paragraph's candidate" with scenarios {
-  with_samples(() => {
+  with_samples(["english.txt"], () => {
     (let_line, option) = each(("let hundred = 100 or 120", ""), ("", " --let 'hundred=100 or 120'"))
     write_file("text", "{let_line}\n[Cod]\n240\ntotal: two hundred")
     expect run_command("test english.txt text --words{option}") == prints("""
@@ -766,7 +768,7 @@ test "a phrase from --words means its amount under the paragraph's candidate" wi
 }
 
 test "an amount keeps its figures if only another candidate has a phrase for it" with scenarios {
-  with_samples(() => {
+  on_machine(() => {
     expect words_of("[number]\nhundred = 100 or 120", "[Cod]\n120\ntotal: hundred") == prints("""
       hundred = 100: doesn't fit
         Cod: adds up to 120, which is 20 over the stated 100 (hundred)
@@ -781,7 +783,7 @@ test "an amount keeps its figures if only another candidate has a phrase for it"
 
 test "in place of say's phrase, --words prefers one that's clear under the candidate"
     with scenarios {
-  with_samples(() => {
+  on_machine(() => {
     system = """
       [unit]
       heap = 2 or 3
@@ -804,7 +806,7 @@ test "in place of say's phrase, --words prefers one that's clear under the candi
 }
 
 test "--words uses the first meaning of a word that the text doesn't depend on" with scenarios {
-  with_samples(() => {
+  on_machine(() => {
     (values, shown) = each(("120 or 100", "120 (hundred)"), ("100 or 120", "120"))
     expect words_of("[number]\nhundred = {values}", "[Cod]\n120\ntotal: 120") == prints("""
       the text as written: fits
@@ -817,7 +819,7 @@ test "--words uses the first meaning of a word that the text doesn't depend on" 
 
 test "a word's first meaning follows the candidate, if it's built on one of its words"
     with scenarios {
-  with_samples(() => {
+  on_machine(() => {
     system = "[number]\nheap = 2 or 3\nstack = 2 heap or 4"
     expect words_of(system, "[Hay]\nheap\nheap\ntotal: 4") == prints("""
       heap = 2: fits
@@ -832,7 +834,7 @@ test "a word's first meaning follows the candidate, if it's built on one of its 
 }
 
 test "--words follows either of two disputed words that are shown as one reading" with scenarios {
-  with_samples(() => {
+  on_machine(() => {
     system = "[u]\nbig heap = 2 or 3\nbigheap = 2 or 4\n[number]\nheap = big heap\nHeap = bigheap"
     expect words_of(system, "[A]\nheap\ntotal: 2").stdout
       .contains("big heap = 3, bigheap = 2: fits\n  A: adds up to 2 (heap), as stated\n")
@@ -840,7 +842,7 @@ test "--words follows either of two disputed words that are shown as one reading
 }
 
 test "an amount with a colon between its units isn't cut to its last part" with scenarios {
-  with_samples(() => {
+  on_machine(() => {
     (text, line, label) = each(
       (
         "let mark = 128 or 160\n[Rents]\nthe mill: 3 marks\nthe meadow: 8s:4d\ntotal: 2 li 4d\n",
@@ -874,7 +876,7 @@ const twenty_twice = """
   """
 
 test "no command lets a word be disputed if it shares a spelling" with scenarios {
-  with_samples(() => {
+  with_samples(["latin.txt"], () => {
     reason = `"score" can't be disputed, since the system defines "twenty" more than once`
     text = "[Cod]\ntwenty\ntwenty\ntotal: 41\n"
     expect test_of(twenty_twice, "let score = 20 or 21\n{text}")
@@ -892,7 +894,7 @@ test "no command lets a word be disputed if it shares a spelling" with scenarios
 }
 
 test "a formula may name a word by a spelling that isn't shared" with scenarios {
-  with_samples(() => {
+  on_machine(() => {
     write_file("s", "{twenty_twice}\nhundred = 5 score")
     expect run_command("read s hundred") == prints("100")
     expect run_command("read s hundred --let 'hundred = 6 score'")
@@ -901,7 +903,7 @@ test "a formula may name a word by a spelling that isn't shared" with scenarios 
 }
 
 test "a deduction is subtracted, whatever comes before or after its less" with scenarios {
-  with_samples(() => {
+  on_machine(() => {
     label = each("1. less tithe", "• less tithe", "[less] tithe", "less(tithe)", "less–tithe")
     expect test_of(sterling, "[Rents]\n3s\n{label}: 1s\ntotal: 2s") == prints("""
       the text as written: fits
@@ -913,7 +915,7 @@ test "a deduction is subtracted, whatever comes before or after its less" with s
 }
 
 test "a carried total may have a label in brackets" with scenarios {
-  with_samples(() => {
+  on_machine(() => {
     (label, total) = each(("[less]", 114), ("[torn]", 126))
     text = "[Costs]\n6d\ntotal: 6d\n[Rents]\n10s\n{label}: [Costs]\ntotal: {total}"
     expect test_of(sterling, text) == prints("""
@@ -927,7 +929,7 @@ test "a carried total may have a label in brackets" with scenarios {
 }
 
 test "test tells deductions from labels that only resemble them, or an amount" with scenarios {
-  with_samples(() => {
+  on_machine(() => {
     text = """
       [Costs]
       1340: 6d
@@ -952,7 +954,7 @@ test "test tells deductions from labels that only resemble them, or an amount" w
 }
 
 test "figures get a line if the report would write their plain number differently" with scenarios {
-  with_samples(() => {
+  on_machine(() => {
     text = """
       [Rents]
       the mill: 13/4
@@ -973,7 +975,7 @@ test "figures get a line if the report would write their plain number differentl
 }
 
 test "figures get a line if only another candidate can read them" with scenarios {
-  with_samples(() => {
+  on_machine(() => {
     system = """
       [radix]
       base = 8 or 10
@@ -998,7 +1000,7 @@ test "figures get a line if only another candidate can read them" with scenarios
 }
 
 test "--words doesn't give a word two meanings on one line" with scenarios {
-  with_samples(() => {
+  on_machine(() => {
     system = samples.system_text("english").replace("hundred = 100", "hundred = 100 or 120")
     expect words_of(system, "[Ling]\nsixty\nforty\ntotal: 120") == rejects("""
       the text as written: doesn't fit
@@ -1008,7 +1010,7 @@ test "--words doesn't give a word two meanings on one line" with scenarios {
 }
 
 test "--words keeps to one meaning of a word in every list" with scenarios {
-  with_samples(() => {
+  on_machine(() => {
     system = """
       [digit]
       one = 1

@@ -2,12 +2,18 @@
 import ./grammar { Grammar }
 import ./grammar_file
 
-pub const system_files = embed "../systems/"
-pub const text_files = embed "../texts/"
+const system_files = embed "../systems/"
+const text_files = embed "../texts/"
 
-pub fn system_text(name: Str) -> Text {
-  (_, contents) = system_files.first_where(file => file.0 == "{name}.txt") else panic("no sample")
+// A system or a text, by a name such as "latin.txt".
+pub fn file(name: Str) -> Text {
+  (_, contents) = system_files.first_where(each => each.0 == name)
+    else text_files.first_where(each => each.0 == name)
+    else panic("there's no such sample")
+
   contents.utf8_lossy()
 }
+
+pub fn system_text(name: Str) -> Text { file("{name}.txt") }
 
 pub fn system(name: Str) -> Grammar { grammar_file.parse(name, system_text(name)) }
