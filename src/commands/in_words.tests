@@ -144,8 +144,26 @@ test "in place of say's phrase, --words prefers one that's clear under the candi
 test "--words follows either of two disputed words that are shown as one reading" with scenarios {
   on_machine(() => {
     system = "[u]\nbig heap = 2 or 3\nbigheap = 2 or 4\n[number]\nheap = big heap\nHeap = bigheap"
-    expect test_in_words(system, "[A]\nheap\ntotal: 2").stdout
-      .contains("big heap = 3, bigheap = 2: fits\n  A: adds up to 2 (heap), as stated\n")
+    expect test_in_words(system, "[Hay]\nheap\ntotal: 2") == prints("""
+      big heap = 2, bigheap = 2: fits
+        Hay: adds up to 2 (heap), as stated
+
+      big heap = 2, bigheap = 4: fits
+        Hay: adds up to 2 (heap), as stated
+          taking "heap" on line 2 as 2
+
+      big heap = 3, bigheap = 2: fits
+        Hay: adds up to 2 (heap), as stated
+          taking "heap" on line 2 as 2
+
+      big heap = 3, bigheap = 4: doesn't fit
+        Hay: adds up to 3 (heap), which is 1 over the stated 2
+          taking "heap" on line 2 as 3
+
+      Accepted: big heap = 2, bigheap = 2
+      Accepted: big heap = 2, bigheap = 4
+      Accepted: big heap = 3, bigheap = 2
+      """)
   })
 }
 

@@ -74,3 +74,33 @@ test "test tells deductions from labels that only resemble them, or an amount" w
       """)
   })
 }
+
+test "labels end at a colon and a space where phrases have colons too" with scenarios {
+  on_machine(() => {
+    system = "[place]\n0..59\n[number]\n<a:place>:<b:place> = a * 60 + b"
+    text = """
+      [Barley]
+      1:20
+      folio 2:3: the barn: 1:10
+      less tithe: 0:30
+      a) less toll: 0:5
+      total: 2:5
+      """
+    expect test_of(system, text) == prints("""
+      the text as written: fits
+        Barley: adds up to 125, as stated
+
+      Accepted: the text as written
+      """)
+  })
+}
+
+test "a line is refused if its label could end in two places" with scenarios {
+  on_machine(() => {
+    system = "[word]\ntwa: = 2\nhund = 100\n[number]\n<word>\n<word> hund = word * hund"
+    expect test_of(system, "[Sheep]\nthe fold: twa:-hund\ntwa: hund\ntotal: 400") == complains(
+      2,
+      `t.txt:3: can't tell where the label ends: is the phrase "twa: hund" or "hund"?`,
+    )
+  })
+}
