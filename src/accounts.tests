@@ -125,6 +125,33 @@ test "a line can't have two roles" {
     == "f:3: a line can have only one of the roles total, subtotal and less"
 }
 
+test "of a list's mistakes, those in its roles come first, and then each sum's in turn" {
+  (lines, expected) = each(
+    ("x\nless: total: 1", "f:3: a line can have only one"),
+    ("x\ntotal: subtotal: y", "f:3: a line can have only one"),
+    ("x\ntotal: two: [B]", "f:3: a total or a subtotal needs a phrase"),
+    // Until the line is read, its "less" may be a label or part of its phrase.
+    ("x\nless: total: y", `f:3: can't read "y"`),
+    ("x\ntotal: [a: less: b]", "f:3: a total or a subtotal needs a phrase"),
+    ("page total: 1\nless: subtotal: 1", "f:3: a line can have only one"),
+    ("x\npage total: 1", "f:3: if this is a total"),
+    ("x\nsubtotal: y", "f:1: [A] needs exactly one line"),
+    ("total: y\nx", `f:3: can't read "x"`),
+    ("total: z\n1\nsubtotal: y\nx", `f:4: can't read "y"`),
+    ("subtotal: y\ntotal: 1", "f:2: this subtotal has no entries"),
+    ("two: [B]\ntotal: 1", `f:2: the label "two" is a phrase`),
+  )
+  expect summary("[A]\n{lines}").starts_with(expected)
+}
+
+test "a role needs no space after its colon, even if phrases have colons" {
+  system = grammar_file.parse("sixties", "[f]\n0..59\n[number]\n<a:f>:<b:f> = a * 60 + b")
+  expect summary_in(system, "[A]\nfolio:less: 1:20\nfolio:total: 1") == "A: -80 = 1"
+  expect summary_in(system, "[A]\n1\ntotal:1:20").starts_with(`f:3: can't read "total:1:20"`)
+  expect summary_in(system, "[A]\n1\ntotal: 1\n[B]\n1:20:[A]\ntotal: 1")
+    .starts_with(`f:5: the label "1:20" is a phrase`)
+}
+
 test "a subtotal counts the entries above it, wherever the total is" {
   label = each("subtotal", "Sub-total", "SUB TOTAL", "folio 1: subtotal", "subtotal: folio 1")
   var lines: List<Text> = ["1", "2", "{label}: 3", "less: 4", "{label}: 5", "6"]

@@ -7,8 +7,8 @@ fn last_senses(lines: Str) -> List<Text> {
   word.senses.map(sense => "{sense.amount} ({sense.usage})")
 }
 
-fn complaint(contents: Str) -> Text {
-  _ = parse("f", contents) catch mistake { return "{mistake.place}: {mistake.message}" }
+fn complaint(contents: Str, lets: [Line] = []) -> Text {
+  _ = parse("f", contents, lets) catch mistake { return "{mistake.place}: {mistake.message}" }
   "accepted"
 }
 
@@ -91,6 +91,22 @@ test "a spelling can't be defined twice if either line has \"or\"" {
 }
 
 expect complaint("[number]\na = 1\na = 2\na = 3 or 4").starts_with("f:4: ")
+
+test "a shared spelling is reported before a mistake in its formula, and before a let's" {
+  (lines, let_line, expected) = each(
+    ("a = 1\na = 2 or", "b = 1", `f:3: "a" is also defined on line 2`),
+    ("a = 1 or\na = 2", "a = 3", `f:3: "a" is also defined on line 2`),
+    ("a = 1\na = 2\nb =", "a = 3", "f:4: expected a number"),
+    ("a | b = 1\na = 2\nb = 3", "b = 4", `let: the system defines "b" more than once`),
+    (
+      "c | b | a = 1\na = 2\nb = 3",
+      "c = 4",
+      `let: "c" can't be disputed, since the system defines "b"`,
+    ),
+  )
+  expect complaint("[number]\n{lines}", [Line { place: "let", number: 1, text: let_line }])
+    .starts_with(expected)
+}
 
 test "a spelling may come twice on one line, or on two that have no \"or\"" {
   lines = each(
