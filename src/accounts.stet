@@ -1,53 +1,11 @@
 // Parses a text file, which has lists with stated totals. README.md describes the format.
 import unicode
-import ./fraction { Fraction }
+import ./fraction
 import ./grammar { Grammar }
+import ./ledger { Entry, Possibility, Sum, Term }
 import ./letters
 import ./reader
 import ./source { Line, Mistake, Section }
-import ./usage { Usage }
-
-// A value that a phrase has, so long as its words mean what the usage says.
-pub data Possibility { amount: Fraction, usage: Usage }
-
-pub data Entry {
-  line: Int,
-  phrase: Text,
-  possibilities: List<Possibility>,
-  plain_number: Fraction?,  // Its value under a candidate that leaves it no possibility.
-}
-
-pub type Source =
-  | own(Entry)
-  | stated_by(sum: Size)  // The position of an earlier sum, whose stated amount this is.
-
-// Something that a sum counts.
-pub data Term { source: Source, is_deducted: Bool = false }
-
-// What the term adds to its sum if its phrase has this value. It also turns that back into the
-// value.
-pub fn Term.signed(self, value: Fraction) -> Fraction {
-  // Other claims are worded with this function, so it has its own.
-  claim result.bottom() == value.bottom()
-    and result.top() == if @is_deducted { -value.top() } else { value.top() }
-
-  if @is_deducted { value.negated() } else { value }
-}
-
-// A subtotal or a total. A text's sums are kept in the order of its report, so each comes before
-// the one that counts it.
-pub data Sum { title: Text, is_subtotal: Bool, terms: List<Term>, stated: Entry }
-
-// Its own entries and then its stated amount, so each of a text's phrases belongs to one sum.
-pub fn Sum.phrases(self) -> List<Entry> {
-  claim result.has(@stated)
-  claim every term in @terms {
-    if term.source is :own(entry) { result.has(entry) }
-  }
-
-  own = @terms.filter_map(term => if term.source is :own(entry) { entry } else { none })
-  own + [@stated]
-}
 
 // A text whose phrases haven't been read, since its `let` lines have to go into the system first.
 pub data Document { lets: List<Line>, sections: List<Section> }
@@ -189,19 +147,19 @@ fn check_nothing_dropped(system: Grammar, line: Line, counted: Str) {
 }
 
 // Whether the entry has all that the reader makes of the phrase, and nothing else.
-spec fn Entry.is_reading_of(self, phrase: Str, system: Grammar) -> Bool {
+spec fn has_readings_of(entry: Entry, phrase: Str, system: Grammar) -> Bool {
   derivations = reader.analyze(system, phrase).derivations
-  @phrase == phrase
-    and @plain_number == fraction.parse(phrase)
-    and @possibilities.size == derivations.size
+  entry.phrase == phrase
+    and entry.plain_number == fraction.parse(phrase)
+    and entry.possibilities.size == derivations.size
     and every at, each in derivations {
-      @possibilities[at].amount == each.amount and @possibilities[at].usage == each.usage
+      entry.possibilities[at].amount == each.amount and entry.possibilities[at].usage == each.usage
     }
 }
 
 fn read_phrase(system: Grammar, line: Line, phrase: Str) -> Entry? {
   claim (result is not none) == is_readable(phrase, system)
-  claim if result is some(entry) { entry.is_reading_of(phrase, system) }
+  claim if result is some(entry) { has_readings_of(entry, phrase, system) }
 
   derivations = reader.analyze(system, phrase).derivations
   possibilities = derivations.map(each => Possibility { amount: each.amount, usage: each.usage })
@@ -216,17 +174,17 @@ spec fn is_readable(phrase: Str, system: Grammar) -> Bool {
 
 // Whether the entry has the line's phrase, no other place to end the label gives a reading, and no
 // label is an amount.
-spec fn Entry.is_read_from(self, line: Line, system: Grammar) -> Bool {
+spec fn is_entry_of(entry: Entry, line: Line, system: Grammar) -> Bool {
   opaque
 
   phrases = possible_phrases(system, line)
-  (any phrase in phrases { @is_reading_of(phrase, system) })
-    and drops_no_amount(line, @phrase, system)
-    and every phrase in phrases { phrase == @phrase or not is_readable(phrase, system) }
+  (any phrase in phrases { has_readings_of(entry, phrase, system) })
+    and drops_no_amount(line, entry.phrase, system)
+    and every phrase in phrases { phrase == entry.phrase or not is_readable(phrase, system) }
 }
 
 fn read_entry(system: Grammar, line: Line) -> Entry {
-  claim if succeeds { result.is_read_from(line, system) }
+  claim if succeeds { is_entry_of(result, line, system) }
 
   phrases = possible_phrases(system, line)
   match phrases.filter_map(phrase => read_phrase(system, line, phrase)) {
@@ -271,14 +229,14 @@ fn Above.carry(edit self, line: Line, name: Str) -> Size {
   total
 }
 
-spec fn Term.is_read_from(self, line: Line, system: Grammar) -> Bool {
-  match @source {
+spec fn is_term_of(term: Term, line: Line, system: Grammar) -> Bool {
+  match term.origin {
     :own(entry) => carried_name(system, line) is none
-      and entry.is_read_from(line, system)
-      and @is_deducted == is_deduction(line, entry.phrase)
+      and is_entry_of(entry, line, system)
+      and term.is_deducted == is_deduction(line, entry.phrase)
     :stated_by(_) => carried_name(system, line) is some(name)
       and drops_no_amount(line, name, system)
-      and @is_deducted == is_deduction(line, name)
+      and term.is_deducted == is_deduction(line, name)
   }
 }
 
@@ -286,22 +244,22 @@ spec fn are_terms_of(terms: [Term], lines: [Line], system: Grammar) -> Bool {
   opaque
 
   terms.size == lines.size
-    and every at in 0..lines.size { terms[at].is_read_from(lines[at], system) }
+    and every at in 0..lines.size { is_term_of(terms[at], lines[at], system) }
 }
 
 fn read_term(system: Grammar, line: Line, edit above: Above) -> Term {
-  claim if succeeds { result.is_read_from(line, system) }
+  claim if succeeds { is_term_of(result, line, system) }
 
   if carried_name(system, line) is some(name) {
     check_nothing_dropped(system, line, name)
     return Term {
       is_deducted: is_deduction(line, name),
-      source: :stated_by(above.carry(line, name)),
+      origin: :stated_by(above.carry(line, name)),
     }
   }
 
   entry = read_entry(system, line)
-  Term { is_deducted: is_deduction(line, entry.phrase), source: :own(entry) }
+  Term { is_deducted: is_deduction(line, entry.phrase), origin: :own(entry) }
 }
 
 fn read_terms(system: Grammar, lines: [Line], edit above: Above) -> List<Term> {
@@ -340,13 +298,13 @@ spec fn are_sums_of(sums: [Sum], start: Int, section: Section, system: Grammar) 
     and sums.size == last + 1
     and runs.size == last + 1
     and sums[last].terms.size >= last
-    and sums[last].stated.is_read_from(totals[0], system)
+    and is_entry_of(sums[last].stated, totals[0], system)
     and are_terms_of(sums[last].terms[last..], runs[last], system)
     and every at in 0..last {
-      sums[at].stated.is_read_from(subtotals[at], system)
+      is_entry_of(sums[at].stated, subtotals[at], system)
         and are_terms_of(sums[at].terms, runs[at], system)
         and not sums[last].terms[at].is_deducted
-        and sums[last].terms[at].source is :stated_by(position)
+        and sums[last].terms[at].origin is :stated_by(position)
         and position == start + at
     }
 }
@@ -376,10 +334,10 @@ fn read_list(system: Grammar, section: Section, start: Size, edit above: Above) 
   for at, subtotal in subtotals {
     invariant sums.size == at and counted.size == at
     invariant every done in 0..at {
-      sums[done].stated.is_read_from(subtotals[done], system)
+      is_entry_of(sums[done].stated, subtotals[done], system)
         and are_terms_of(sums[done].terms, runs[done], system)
         and not counted[done].is_deducted
-        and counted[done].source is :stated_by(position)
+        and counted[done].origin is :stated_by(position)
         and position == start + done
     }
 
@@ -390,7 +348,7 @@ fn read_list(system: Grammar, section: Section, start: Size, edit above: Above) 
 
     stated = read_entry(system, subtotal)
     sums.push(Sum { title: section.name, is_subtotal: true, terms, stated })
-    counted.push(Term { source: :stated_by(start + at) })
+    counted.push(Term { origin: :stated_by(start + at) })
   }
 
   counted.append(read_terms(system, runs[subtotals.size], edit above))

@@ -8,7 +8,7 @@ fn describe(entry: Entry) -> Text {
 }
 
 fn describe_term(term: Term) -> Text {
-  value = match term.source {
+  value = match term.origin {
     :own(entry) => describe(entry)
     :stated_by(sum) => "#{sum}"
   }

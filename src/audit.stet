@@ -1,8 +1,8 @@
 // What one candidate makes of a text's subtotals and totals.
 part audit_proofs
 
-import ./accounts { Entry, Sum, Term }
 import ./fraction { Fraction }
+import ./ledger { Entry, Sum, Term }
 import ./tally { Choices, Tallies, Tally }
 import ./usage { Usage }
 
@@ -38,7 +38,7 @@ spec fn is_tally_of(counted: Tally, sum: Sum, earlier: [Finding], candidate: Usa
     and can_mean(sum.stated, counted.total, candidate)
     and every index, term in sum.terms {
       value = term.signed(counted.entries[index])
-      match term.source {
+      match term.origin {
         :own(entry) => can_mean(entry, value, candidate)
         :stated_by(at) => at < earlier.size and earlier[at].stated() == value
       }
@@ -85,7 +85,7 @@ fn term_values(term: Term, sums: [Sum], outlooks: [Outlook], candidate: Usage) -
     if can_take(term, value, sums, outlooks, candidate) { result.has(value) }
   }
 
-  match term.source {
+  match term.origin {
     :own(entry) => values_of(entry, candidate)
     :stated_by(earlier) => match outlooks[earlier] {
       :nearest(tallies) => tallies.map(each => each.total)
@@ -124,7 +124,7 @@ fn examine(
 
     values = term_values(term, sums, outlooks, candidate)
     if values.is_empty() {
-      return match term.source {
+      return match term.origin {
         :own(entry) => :unreadable(entry)
         :stated_by(earlier) => :unreadable(sums[earlier].stated)
       }
@@ -142,14 +142,14 @@ fn examine(
 fn counted_sums(sums: [Sum]) -> Set<Size> {
   claim every sum in sums {
     every term in sum.terms {
-      if term.source is :stated_by(earlier) { result.has(earlier) }
+      if term.origin is :stated_by(earlier) { result.has(earlier) }
     }
   }
 
   var positions = Set<Size>()
   for sum in sums {
     for term in sum.terms {
-      if term.source is :stated_by(earlier) { positions.add(earlier) }
+      if term.origin is :stated_by(earlier) { positions.add(earlier) }
     }
   }
 
@@ -220,12 +220,12 @@ fn pass_on(edit counted_as: List<Fraction?>, sum: Sum, counted: Tally) {
   claim every at, before in old counted_as {
     counted_as[at] == before
       or (before is none and any index, term in sum.terms {
-        term.source == :stated_by(at) and counted_as[at] == term.signed(counted.entries[index])
+        term.origin == :stated_by(at) and counted_as[at] == term.signed(counted.entries[index])
       })
   }
 
   for index, term in sum.terms {
-    :stated_by(earlier) = term.source else continue
+    :stated_by(earlier) = term.origin else continue
     if counted_as[earlier] is not none { panic("a stated amount is counted only once") }
     counted_as[earlier] = term.signed(counted.entries[index])
   }

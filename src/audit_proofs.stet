@@ -9,7 +9,7 @@ spec fn can_take(
   earlier: [Outlook],
   candidate: Usage,
 ) -> Bool {
-  match term.source {
+  match term.origin {
     :own(entry) => can_mean(entry, value, candidate)
     :stated_by(at) => at < earlier.size and match earlier[at] {
       :nearest(tallies) => tallies.any(each => each.total == value)
@@ -97,7 +97,7 @@ proof fn solution_is_kept(
   require is_solution(meant, sums, candidate), outlooks.size == sums.size, done <= sums.size
   require every sum in sums {
     every term in sum.terms {
-      if term.source is :stated_by(earlier) { counted.has(earlier) }
+      if term.origin is :stated_by(earlier) { counted.has(earlier) }
     }
   }
 
@@ -140,7 +140,7 @@ spec fn take_offers(outlooks: [Outlook], sums: [Sum]) -> Bool {
     if outlooks[at] is :nearest(tallies) {
       every each in tallies {
         each.entries.size == sums[at].terms.size and every index, term in sums[at].terms {
-          if term.source is :stated_by(earlier) {
+          if term.origin is :stated_by(earlier) {
             earlier < at and outlooks[earlier].allows(term.signed(each.entries[index]))
           }
         }
@@ -151,7 +151,7 @@ spec fn take_offers(outlooks: [Outlook], sums: [Sum]) -> Bool {
 
 spec fn has_values_of(counted_as: [Fraction?], sum: Sum, counted: Tally) -> Bool {
   every index, term in sum.terms {
-    if term.source is :stated_by(earlier) {
+    if term.origin is :stated_by(earlier) {
       earlier < counted_as.size
         and index < counted.entries.size
         and counted_as[earlier] == term.signed(counted.entries[index])

@@ -1,7 +1,7 @@
 // Tries each candidate meaning of the disputed words against a text's totals.
-import ./accounts { Sum }
 import ./audit { Finding }
 import ./grammar { Grammar, Word }
+import ./ledger { Sum }
 import ./source { Mistake }
 import ./usage { Usage }
 

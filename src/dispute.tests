@@ -1,3 +1,4 @@
+import ./accounts
 import ./grammar_file
 import ./samples
 

@@ -1,9 +1,9 @@
 // Reports how each candidate fared against a text.
-import ./accounts { Entry, Sum }
 import ./audit { Finding }
 import ./dispute { Trial }
 import ./fraction { Fraction }
 import ./glossary { Glossary }
+import ./ledger { Entry, Sum }
 import ./tally { Tally }
 import ./usage { Usage }
 
@@ -27,7 +27,7 @@ fn choice_made(entry: Entry, value: Fraction, candidate: Usage) -> List<Text> {
 fn choices_made(sum: Sum, counted: Tally, candidate: Usage) -> List<Text> {
   var lines = List<Text>()
   for at, term in sum.terms {
-    :own(entry) = term.source else continue
+    :own(entry) = term.origin else continue
     lines.append(choice_made(entry, term.signed(counted.entries[at]), candidate))
   }
 
