@@ -1,4 +1,6 @@
+import ./fraction
 import ./grammar_file
+import ./ledger { Entry }
 import ./samples
 import ./writer
 
