@@ -8,8 +8,8 @@
 import unicode
 import ./formula { Comparison, Condition, Formula }
 import ./fraction { Fraction }
-import ./grammar { Word }
 import ./letters
+import ./lexicon { Lexicon }
 
 pub data Definition {
   alternatives: List<Formula>,
@@ -36,7 +36,10 @@ fn first_token(text: Str) -> Token {
   Token { kind: if letter.is_digit() { :figure } else { :name }, text: word }
 }
 
-fn tokenize(text: Str) -> List<Token> {
+// A definition that hasn't been parsed, and may be malformed.
+pub type Tokens { list: List<Token> }
+
+pub fn tokenize(text: Str) -> Tokens {
   var tokens = List<Token>(), rest = unicode.trim(text)
   while not rest.is_empty() {
     trimmed = unicode.trim(rest)
@@ -45,17 +48,17 @@ fn tokenize(text: Str) -> List<Token> {
     tokens.push(token)
   }
 
-  tokens
+  Tokens { list: tokens }
 }
 
-pub fn has_or(text: Str) -> Bool { tokenize(text).any(token => token.text == "or") }
+pub fn Tokens.has_or(self) -> Bool { @list.any(token => token.text == "or") }
 
 type Parser {
-  tokens: List<Token>,
+  tokens: [Token],
   at: Size = 0,
   variables: List<Text>,
   slots: [Text],
-  words: [Word],
+  words: read Lexicon,
 }
 
 fn Parser.sees(self, kind: Kind) -> Bool { @tokens.get(@at)?.kind == kind }
@@ -121,7 +124,7 @@ fn Parser.name_at(self, start: Size) -> (Text, Size) {
   while @is_hyphen(further) {
     further = @after_names(further + 1)
     longer = letters.key(@written(start, further))
-    if @slots.has(longer) or @words.any(word => word.is_spelled(longer)) { end = further }
+    if @slots.has(longer) or not @words.spelled(longer).is_empty() { end = further }
   }
 
   (letters.key(@written(start, end)), end)
@@ -209,8 +212,8 @@ fn Parser.definition(edit self) -> Definition {
   Definition { alternatives, conditions, variables: @variables }
 }
 
-pub fn parse(text: Str, slots: [Text], words: [Word] = []) -> Definition {
-  var parser = Parser { tokens: tokenize(text), variables: copy slots, slots, words }
+pub fn parse(tokens: Tokens, slots: [Text], words: Lexicon) -> Definition {
+  var parser = Parser { tokens: tokens.list, variables: copy slots, slots, words }
   parser.definition() catch TooDeep(_) {
     fail Malformed { message: "the parentheses are nested too deeply" }
   }

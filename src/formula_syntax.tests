@@ -1,6 +1,9 @@
 // Shows each alternative and its value, where the variables are 2, 3, 4 and so on.
 fn worked(text: Str) -> Text {
-  definition = parse(text, ["a", "b"]) catch malformed { return malformed.message }
+  definition = parse(tokenize(text), ["a", "b"], Lexicon()) catch malformed {
+    return malformed.message
+  }
+
   values = List.filled_by(definition.variables.size, index => fraction.whole(index + 2))
   definition.alternatives
     .map(each => "{each.show(definition.variables)} = {each.evaluate(values)}")
@@ -30,7 +33,7 @@ expect worked("(".repeat(5000)) == "the parentheses are nested too deeply"
 test "each comparison holds for the right ones of 1, 2 and 3" {
   (symbol, expected) =
     each(("<", "1"), ("<=", "12"), ("=", "2"), ("!=", "13"), (">=", "23"), (">", "3"))
-  conditions = parse("a if a > 0 and a {symbol} 2", ["a"]).conditions
+  conditions = parse(tokenize("a if a > 0 and a {symbol} 2"), ["a"], Lexicon()).conditions
   passing = [0, 1, 2, 3].filter(a => conditions.all(test => test.holds([fraction.whole(a)])))
   expect passing.map(a => "{a}").join("") == expected
 }

@@ -12,11 +12,10 @@ pub fn Spelling.new(text: Str) -> Spelling { Spelling { text, key: letters.key(t
 pub data Word {
   line: Int,
   spellings: List<Spelling>,  // Any of these is read, and the first is written.
+  has_or: Bool,               // Whether its own line does, even if its values came from elsewhere.
   senses: List<Frozen<Reading>>,
   redefined_at: Text?,  // Where its values came from, if it wasn't the system's file.
 }
-
-pub fn Word.is_spelled(self, key: Str) -> Bool { @spellings.any(spelling => spelling.key == key) }
 
 pub fn Word.is_disputed(self) -> Bool { @senses.any(sense => not sense.usage.meanings.is_empty()) }
 

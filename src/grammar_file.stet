@@ -1,37 +1,42 @@
 // Parses a system file. README.md describes the format.
 import unicode
 import ./formula { Formula }
-import ./formula_syntax { Definition }
+import ./formula_syntax { Definition, Tokens }
 import ./fraction { Fraction }
 import ./grammar { Class, Figures, Form, Grammar, Piece, Rule, Spelling, Word }
 import ./letters
+import ./lexicon { Lexicon }
 import ./reading { Reading, Selection, selections }
 import ./source { Line, Mistake }
 import ./usage { Meaning, Usage }
 
 type Builder {
   redefinitions: List<Redefinition>,
-  // These three hold what's defined above the current line.
+  // These two hold what's defined above the current line.
   classes: List<Class> = [],
-  words: List<Word> = [],
-  first_lines: Map<Text, Line> = Map(),  // The first line to define each spelling, by its key.
+  words: Lexicon = Lexicon(),
 }
 
-// A line from outside the file, such as "hundred = 100 or 120", that replaces a word's values.
-type Redefinition { key: Text, line: Line }
+// A line such as "hundred = 100 or 120", cut at its first "=".
+type Equation { line: Line, left: Text, right: Tokens }
 
-fn split_equation(line: Line) -> (Str, Str) {
+fn Equation.new(line: Line) -> Equation {
   (left, some(right)) = line.text.cut('=') else fail line.mistake("expected WORD = VALUE")
-  (unicode.trim(left), right)
+  Equation { line, left: unicode.trim(left), right: formula_syntax.tokenize(right) }
 }
+
+// An equation from outside the file, which replaces the values of the word with this key.
+type Redefinition { key: Text, equation: Equation }
 
 fn Redefinition.new(line: Line) -> Redefinition {
-  Redefinition { key: letters.key(split_equation(line).0), line }
+  equation = Equation(line)
+  Redefinition { key: letters.key(equation.left), equation }
 }
 
-fn Builder.parse_definition(self, line: Line, slots: [Text]) -> Definition {
-  (_, text) = split_equation(line)
-  formula_syntax.parse(text, slots, @words) catch malformed { fail line.mistake(malformed.message) }
+fn Builder.parse_definition(self, equation: Equation, slots: [Text]) -> Definition {
+  formula_syntax.parse(equation.right, slots, @words) catch malformed {
+    fail equation.line.mistake(malformed.message)
+  }
 }
 
 // Spellings are joined to make phrases. These checks make sure that joining them can't change their
@@ -66,7 +71,7 @@ fn parse_spelling(line: Line, text: Str) -> Spelling {
 }
 
 fn Builder.senses_of(self, line: Line, name: Str) -> List<Frozen<Reading>> {
-  match @words.filter(word => word.is_spelled(name)) {
+  match @words.spelled(name) {
     [word] => word.senses
     [] => fail line.mistake("\"{name}\" isn't a slot or a word that's defined earlier")
     else => fail line.mistake("\"{name}\" is defined more than once, so a formula can't name it")
@@ -141,8 +146,8 @@ proof fn repeats_add_nothing(
 fn Builder.parse_senses(
   self,
   name: Str,
-  original: Line,
-  replacement: Line?,
+  original: Equation,
+  replacement: Equation?,
 ) -> List<Frozen<Reading>> {
   claim if succeeds {
     every sense in result { sense.follows_its_parts() }
@@ -150,14 +155,16 @@ fn Builder.parse_senses(
 
   // Each alternative is kept under every meaning of the words that it's built on.
   claim if succeeds {
-    parsed = @parse_definition(replacement else original, [])
+    used = replacement else original
+    parsed = @parse_definition(used, [])
     every formula in parsed.alternatives {
-      has_alternative(result, formula, @unit_choices(replacement else original, parsed.variables))
+      has_alternative(result, formula, @unit_choices(used.line, parsed.variables))
     }
   }
 
-  line = replacement else original
-  definition = @parse_definition(line, [])
+  equation = replacement else original
+  line = equation.line
+  definition = @parse_definition(equation, [])
   if not definition.conditions.is_empty() {
     fail line.mistake("only a line with slots takes \"if\"")
   }
@@ -172,7 +179,7 @@ fn Builder.parse_senses(
       has_alternative(senses, earlier, choices)
     }
 
-    added = choices.map(units => make_sense(name, original, is_open, formula, units))
+    added = choices.map(units => make_sense(name, original.line, is_open, formula, units))
     prove every index, units in choices {
       added[index].amount.is_exactly(formula.exact(units.values()))
         and added[index].usage.settles(units.usage)
@@ -195,36 +202,41 @@ fn Builder.parse_senses(
   distinct
 }
 
-// A spelling that's defined twice is two words, so a disputed one could mean two things at once.
-fn Builder.add_spelling(edit self, line: Line, spelling: Spelling) {
-  first = @first_lines.get(spelling.key) else {
-    @first_lines[spelling.key] = line
-    return
-  }
-
-  if [first, line].any(each => formula_syntax.has_or(split_equation(each).1)) {
-    fail line.mistake(
-      "\"{spelling.text}\" is also defined on line {first.number}, but a word with \"or\" can have "
-        + "only one line. Put any second spellings on that line, after \"|\""
-    )
-  }
-}
-
-fn Builder.parse_word(edit self, line: Line) -> Word {
+fn parse_spellings(equation: Equation) -> List<Spelling> {
   var spellings = List<Spelling>()
-  for text in split_equation(line).0.split('|').map(each => unicode.trim(each)) {
-    check_edges(line, text)
-    spelling = parse_spelling(line, text)
+  for text in equation.left.split('|').map(each => unicode.trim(each)) {
+    check_edges(equation.line, text)
+    spelling = parse_spelling(equation.line, text)
     if spellings.all(other => other.key != spelling.key) { spellings.push(spelling) }
   }
 
-  for spelling in spellings { @add_spelling(line, spelling) }
+  spellings
+}
+
+fn Builder.parse_word(edit self, line: Line) -> Word {
+  equation = Equation(line)
+  spellings = parse_spellings(equation)
+  has_or = equation.right.has_or()
+  if @words.clash(line.number, spellings, is_disputed: has_or) is some(clash) {
+    fail line.mistake(
+      "\"{clash.spelling}\" is also defined on line {clash.other_line}, but a word with \"or\" can "
+        + "have only one line. Put any second spellings on that line, after \"|\""
+    )
+  }
+
   replacement = @redefinitions
     .last_where(each => spellings.any(spelling => spelling.key == each.key))
-    .map(each => each.line)
-  senses = @parse_senses(spellings[0].text, line, replacement)
-  word = Word { line: line.number, spellings, senses, redefined_at: replacement?.place }
-  @words.push(word)
+    .map(each => each.equation)
+  senses = @parse_senses(spellings[0].text, equation, replacement)
+  word = Word {
+    line: line.number,
+    spellings,
+    has_or,
+    senses,
+    redefined_at: replacement?.line.place,
+  }
+
+  @words.add(Frozen.of(word))
   word
 }
 
@@ -267,7 +279,7 @@ fn Builder.parse_rule(self, line: Line) -> Rule {
   (left, right) = line.text.cut('=')
   pattern = @parse_pattern(line, unicode.trim(left))
   definition = if right is not none {
-    @parse_definition(line, pattern.slot_names)
+    @parse_definition(Equation(line), pattern.slot_names)
   } else if pattern.pieces.size == 1 {
     Definition { alternatives: [:variable(0)], conditions: [], variables: pattern.slot_names }
   } else {
@@ -316,34 +328,26 @@ fn Builder.add_class(edit self, section: source.Section) {
   @classes.push(Class { name, forms })
 }
 
-// Another line's word would keep its own value, so their shared spelling could mean both at once.
-fn Builder.check_disputable(self, line: Line, word: Word) {
-  for spelling in word.spellings {
-    if @words.count(other => other.is_spelled(spelling.key)) > 1 {
+// Each has to name a word of the system that can be disputed, and a different one.
+fn Builder.check_redefinitions(self, redefinitions: [Redefinition]) {
+  var named = Set<Int>()
+  for each in redefinitions {
+    line = each.equation.line
+    spelled = @words.spelled(each.key)
+    word = spelled.first() else fail line.mistake("the system has no word \"{each.key}\"")
+    name = word.spellings[0].text
+    if @words.clash(word.line, word.spellings, is_disputed: true) is some(clash) {
       fail line.mistake(
-        "\"{word.spellings[0].text}\" can't be disputed, since the system defines "
-          + "\"{spelling.text}\" more than once"
+        if spelled.size > 1 {
+          "the system defines \"{each.key}\" more than once"
+        } else {
+          "\"{name}\" can't be disputed, since the system defines \"{clash.spelling}\" more than once"
+        }
       )
     }
-  }
-}
 
-// Each has to name one word of the system, and a different one.
-fn Builder.check_redefinitions(self, lines: [Line]) {
-  var named = Set<Int>()
-  for line in lines {
-    key = Redefinition(line).key
-    match @words.filter(word => word.is_spelled(key)) {
-      [word] => {
-        @check_disputable(line, word)
-        if not named.add(word.line) {
-          fail line.mistake(
-            "\"{word.spellings[0].text}\" is given twice, so join its values with \"or\""
-          )
-        }
-      }
-      [] => fail line.mistake("the system has no word \"{key}\"")
-      else => fail line.mistake("the system defines \"{key}\" more than once")
+    if not named.add(word.line) {
+      fail line.mistake("\"{name}\" is given twice, so join its values with \"or\"")
     }
   }
 }
@@ -354,8 +358,8 @@ pub fn parse(file_name: Str, contents: Str, lets: [Line] = [], overrides: [Line]
   if outline.preamble is [line, ..] { fail line.mistake("expected a heading such as [digit]") }
   var builder = Builder { redefinitions: (lets + overrides).map(line => Redefinition(line)) }
   for section in outline.sections { builder.add_class(section) }
-  builder.check_redefinitions(lets)
-  builder.check_redefinitions(overrides)
+  builder.check_redefinitions(builder.redefinitions[..lets.size])
+  builder.check_redefinitions(builder.redefinitions[lets.size..])
   start = builder.find_class("number")
     else fail Mistake { place: file_name, message: "there's no [number] class for whole phrases" }
 

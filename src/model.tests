@@ -449,7 +449,7 @@ fn check_glossary(generated: System) {
   values.dedup()
 
   // A text may depend on neither word, on the heap, or on both.
-  open = system.words().filter(word => word.is_spelled("heap") or word.is_spelled("stack"))
+  open = system.words().filter(word => word.spellings[0].key[..] is "heap" | "stack")
   for candidate in List.filled_by(open.size + 1, n => grammar.usages(open[..n])).join([]) {
     // The dialects are in the order of the words' meanings, so this has the first of any others.
     dialect = dialects.first_where(each => each.is_named(candidate.text()))
