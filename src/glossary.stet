@@ -21,18 +21,12 @@ pub fn Glossary.new(take system: Grammar) -> Glossary { Glossary { system } }
 // A phrase for an amount, and each usage under which the reader takes it for that amount.
 type Gloss { text: Text, usages: List<Usage> }
 
-fn Gloss.suits(self, candidate: Usage) -> Bool {
-  claim every fewer: Usage {
-    if result and candidate.settles(fewer) { @usages.any(needed => fewer.agrees_with(needed)) }
-  }
-
-  @usages.any(needed => candidate.agrees_with(needed))
-}
+fn Gloss.suits(self, meant: Usage) -> Bool { @usages.any(needed => meant.agrees_with(needed)) }
 
 fn search(system: Grammar, amount: Fraction, chosen: Usage) -> Gloss? {
-  text = try writer.phrases(system, amount, 1, chosen).first()?.text
-  right = reader.analyze(system, text).derivations.filter(found => found.amount == amount)
-  Gloss { text, usages: right.map(found => found.usage) }
+  [phrase, ..] = writer.phrases(system, amount, 1, chosen) else return none
+  right = phrase.derivations.filter(found => found.amount == amount)
+  Gloss { text: phrase.text, usages: right.map(found => found.usage) }
 }
 
 fn Glossary.look_up(edit self, amount: Fraction, chosen: Usage) -> Gloss? {
@@ -52,17 +46,12 @@ fn Glossary.complete(edit self, candidate: Usage) -> Usage {
 // that `say` would choose with only the candidate's meanings. A word that the candidate leaves open
 // has its first meaning, so that all of a paragraph's phrases agree about it.
 pub fn Glossary.phrase(edit self, amount: Fraction, candidate: Usage) -> Text? {
-  // Someone who gives the words the candidate's meanings can read the phrase as this amount.
+  // Someone who gives the words the candidate's meanings can read the phrase as this amount, and
+  // needn't change any other word's meaning from one phrase to the next.
   claim if result is some(text) {
+    all = @system.completed(candidate)
     any found in reader.analyze(@system, text).derivations {
-      found.amount == amount and candidate.agrees_with(found.usage)
-    }
-  }
-
-  // They needn't change any other word's meaning from one phrase to the next.
-  claim if result is some(text) and @system.completed(candidate) returns all {
-    any found in reader.analyze(@system, text).derivations {
-      found.amount == amount and all.agrees_with(found.usage)
+      found.amount == amount and all.settles(candidate) and all.agrees_with(found.usage)
     }
   }
 

@@ -173,10 +173,11 @@ fn ListLine.read_phrase(self, phrase: Str, system: Grammar) -> Entry? {
   claim (result is not none) == is_readable(phrase, system)
   claim if result is some(entry) { has_readings_of(entry, phrase, system) }
 
-  derivations = reader.analyze(system, phrase).derivations
-  possibilities = derivations.map(each => Possibility { amount: each.amount, usage: each.usage })
+  analysis = reader.analyze(system, phrase)
   plain_number = fraction.parse(phrase)
-  if possibilities.is_empty() and plain_number is none { return none }
+  if analysis.readings.is_empty() and plain_number is none { return none }
+  possibilities =
+    analysis.derivations.map(each => Possibility { amount: each.amount, usage: each.usage })
   Entry { line: @line.number, phrase, possibilities, plain_number }
 }
 

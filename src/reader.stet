@@ -154,9 +154,12 @@ fn first_of_each(all: [Frozen<Reading>]) -> List<Frozen<Reading>> {
   kept
 }
 
+// Two disputed words may differ only in a gap, as "big heap" and "bigheap" do. A phrase that gets
+// one value through either has one reading, but two derivations, each with its own word's usage.
 pub data Analysis {
-  readings: List<Frozen<Reading>>,  // Each comes once, and the smallest comes first.
-  // The same readings, with a repeat wherever another disputed word of the same name can give one.
+  // Use these to show a phrase, or to ask whether it can be read. The smallest comes first.
+  readings: List<Frozen<Reading>>,
+  // Use these to ask what it means under a candidate, which may allow only one of the two.
   derivations: List<Frozen<Reading>>,
   unread: Text,  // The end of the phrase that no attempt got into, which often begins with a typo.
 }

@@ -1,7 +1,7 @@
 // Builds phrases for a number, and has the reader confirm each one.
 import ./fraction { Fraction }
 import ./grammar { Form, Grammar, Rule }
-import ./reader
+import ./reader { Analysis }
 import ./reading { Reading }
 import ./splits { Reach, Splits }
 import ./usage { Usage }
@@ -125,11 +125,12 @@ fn Writer.write_class(edit self, system: Grammar, class: Size, value: Fraction) 
   best
 }
 
-// A generated phrase, with all that the reader makes of it.
+// A generated phrase, with both lists from its `reader.Analysis`.
 pub type Phrase {
   pub readonly text: Text,
   pub readonly number: Fraction,
   pub readonly readings: List<Frozen<Reading>>,
+  pub readonly derivations: List<Frozen<Reading>>,
 }
   // Every generated phrase reads back to the number it came from.
   claim @readings.any(found => found.amount == @number)
@@ -137,10 +138,11 @@ pub type Phrase {
 fn confirm(system: Grammar, text: Str, number: Fraction) -> Phrase {
   claim result.text == text and result.number == number
   claim result.readings == reader.analyze(system, text).readings
+    and result.derivations == reader.analyze(system, text).derivations
 
-  readings = reader.analyze(system, text).readings
+  Analysis { readings, derivations, .. } = reader.analyze(system, text)
   if not readings.any(found => found.amount == number) { panic("a phrase didn't read back") }
-  Phrase { text, number, readings }
+  Phrase { text, number, readings, derivations }
 }
 
 // The readings in which a reader who has chosen these meanings could take the phrase for another
@@ -154,7 +156,9 @@ pub type Count = Int where it >= 1, "has to be at least 1"
 // Whether each phrase is for this number, and has every reading that the reader finds for it.
 spec fn are_confirmed(found: [Phrase], system: Grammar, number: Fraction) -> Bool {
   every phrase in found {
-    phrase.number == number and phrase.readings == reader.analyze(system, phrase.text).readings
+    phrase.number == number
+      and phrase.readings == reader.analyze(system, phrase.text).readings
+      and phrase.derivations == reader.analyze(system, phrase.text).derivations
   }
 }
 
