@@ -63,16 +63,27 @@ pub spec fn comes_out(sums: [Sum], candidate: Usage) -> Bool {
   any found: List<Finding> { is_solution(found, sums, candidate) }
 }
 
-// The entry's values under the candidate. Two readings may have the same one.
-pub fn values_of(entry: Entry, candidate: Usage) -> List<Fraction> {
+// How a candidate takes an entry.
+pub type Interpretation =
+  | phrase(values: List<Fraction>)  // There may be none, and two readings may have the same one.
+  | plain_number(Fraction)
+
+pub fn interpret(entry: Entry, candidate: Usage) -> Interpretation {
+  settled = entry.possibilities.filter(each => candidate.settles(each.usage))
+  if settled.is_empty() and entry.plain_number is some(number) { return :plain_number(number) }
+  :phrase(settled.map(each => each.amount))
+}
+
+fn values_of(entry: Entry, candidate: Usage) -> List<Fraction> {
   claim every value in result { can_mean(entry, value, candidate) }
   claim every value: Fraction {
     if can_mean(entry, value, candidate) { result.has(value) }
   }
 
-  settled = entry.possibilities.filter(each => candidate.settles(each.usage))
-  if settled.is_empty() and entry.plain_number is some(number) { return [number] }
-  settled.map(each => each.amount)
+  match interpret(entry, candidate) {
+    :phrase(values) => values
+    :plain_number(number) => [number]
+  }
 }
 
 // The best that a candidate can make of one sum, before the sum that counts it has chosen.

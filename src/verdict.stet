@@ -4,76 +4,80 @@ import ./dispute { Trial }
 import ./fraction { Fraction }
 import ./glossary { Glossary }
 import ./ledger { Entry, Sum }
-import ./tally { Tally }
 import ./usage { Usage }
 
-fn taking(entry: Entry, meaning: Str) -> List<Text> {
-  ["    taking \"{entry.phrase}\" on line {entry.line} as {meaning}"]
+// Writes the part of the report that's about one candidate.
+type Paragraph {
+  candidate: Usage = Usage(),
+  glossary: Glossary?,  // This goes on to the next candidate, with the phrases that it has found.
 }
 
-fn choice_made(entry: Entry, value: Fraction, candidate: Usage) -> List<Text> {
-  if entry.possibilities.any(each => candidate.settles(each.usage)) {
-    is_ambiguous = audit.values_of(entry, candidate).any(other => other != value)
-    return if is_ambiguous { taking(entry, value.text()) } else { [] }
-  }
+// The amount's figures, and then its phrase if there's a glossary and it has one.
+fn Paragraph.show(edit self, amount: Fraction) -> Text {
+  claim result == amount.text() or (old @glossary is not none and result.starts_with("{amount} ("))
 
-  // It's a plain number here, so any possibilities are another candidate's.
-  may_mislead = entry.phrase != value.text() or not entry.possibilities.is_empty()
-  if may_mislead { taking(entry, "the plain number {value}") } else { [] }
-}
-
-// Says what was taken for each phrase that's ambiguous, or is a plain number that could mislead. A
-// stated amount is left to the sum that states it.
-fn choices_made(sum: Sum, counted: Tally, candidate: Usage) -> List<Text> {
-  var lines = List<Text>()
-  for at, term in sum.terms {
-    :own(entry) = term.origin else continue
-    lines.append(choice_made(entry, term.signed(counted.entries[at]), candidate))
-  }
-
-  lines + choice_made(sum.stated, counted.total, candidate)
-}
-
-// Writes the amount's figures, and then its phrase if there's a glossary and it has one.
-fn show(amount: Fraction, candidate: Usage, edit words: Glossary?) -> Text {
-  claim result == amount.text() or (old words is not none and result.starts_with("{amount} ("))
-
-  if edit words is some(known) and known.phrase(amount, candidate) is some(phrase) {
+  if edit @glossary is some(known) and known.phrase(amount, @candidate) is some(phrase) {
     return "{amount} ({phrase})"
   }
 
   amount.text()
 }
 
-fn describe(sum: Sum, finding: Finding, candidate: Usage, edit words: Glossary?) -> List<Text> {
-  (outcome, choices) = match finding {
-    :exact(counted) => (
-      "adds up to {show(counted.total, candidate, edit words)}, as stated",
-      choices_made(sum, counted, candidate),
-    )
-    :off(counted) =>
-      (discrepancy(counted, candidate, edit words), choices_made(sum, counted, candidate))
-    :unreadable(entry, counted_as) => (
-      "\"{entry.phrase}\" on line {entry.line} has no reading",
-      if counted_as is some(value) {
-        choice_made(sum.stated, value, candidate)
-      } else {
-        List<Text>()
-      },
-    )
+fn Paragraph.outcome(edit self, finding: Finding) -> Text {
+  match finding {
+    :exact(counted) => "adds up to {@show(counted.total)}, as stated"
+    :off(counted) => {
+      added = counted.sum()
+      gap = added.distance(counted.total)
+      direction = if added.is_below(counted.total) { "short of" } else { "over" }
+      "adds up to {@show(added)}, which is {@show(gap)} {direction} "
+        + "the stated {@show(counted.total)}"
+    }
+    :unreadable(entry, _) => "\"{entry.phrase}\" on line {entry.line} has no reading"
   }
-
-  place = if sum.is_subtotal { ", subtotal on line {sum.stated.line}" } else { "" }
-  ["  {sum.title}{place}: {outcome}"] + choices
 }
 
-fn discrepancy(counted: Tally, candidate: Usage, edit words: Glossary?) -> Text {
-  sum = counted.sum()
-  direction = if sum.is_below(counted.total) { "short of" } else { "over" }
-  added = show(sum, candidate, edit words)
-  difference = show(sum.distance(counted.total), candidate, edit words)
-  stated = show(counted.total, candidate, edit words)
-  "adds up to {added}, which is {difference} {direction} the stated {stated}"
+// Says what was taken for a phrase that's ambiguous, or for a plain number that could mislead.
+fn Paragraph.taking_line(self, entry: Entry, value: Fraction) -> Text? {
+  meaning = match audit.interpret(entry, @candidate) {
+    :phrase(values) if values.any(other => other != value) => value.text()
+    // Any possibilities that a plain number has are another candidate's.
+    :plain_number(_) if entry.phrase != value.text() or not entry.possibilities.is_empty() =>
+      "the plain number {value}"
+    else => return none
+  }
+
+  "    taking \"{entry.phrase}\" on line {entry.line} as {meaning}"
+}
+
+fn Paragraph.describe(edit self, sum: Sum, finding: Finding) -> List<Text> {
+  place = if sum.is_subtotal { ", subtotal on line {sum.stated.line}" } else { "" }
+  first = "  {sum.title}{place}: {@outcome(finding)}"
+  [first] + values_taken(sum, finding).filter_map(each => @taking_line(each.entry, each.value))
+}
+
+type Taken { entry: read Entry, value: Fraction }
+
+// The sum's own phrases that the finding gives a value to. An amount that it counts from another
+// sum is left to that one.
+fn values_taken(sum: Sum, finding: Finding) -> List<Taken> {
+  from sum
+
+  var taken = List<Taken>()
+  match finding {
+    :exact(counted) | :off(counted) => {
+      for at, term in sum.terms {
+        :own(entry) = term.origin else continue
+        taken.push(Taken { entry, value: term.signed(counted.entries[at]) })
+      }
+
+      taken.push(Taken { entry: sum.stated, value: counted.total })
+    }
+    :unreadable(_, some(value)) => taken.push(Taken { entry: sum.stated, value })
+    :unreadable(_, none) => {}
+  }
+
+  taken
 }
 
 fn name_of(trial: Trial) -> Text {
@@ -82,7 +86,7 @@ fn name_of(trial: Trial) -> Text {
 
 fn acceptance(trial: Trial) -> Text { "Accepted: {name_of(trial)}" }
 
-pub fn report(sums: [Sum], trials: [Trial], take words: Glossary? = none) -> List<Text> {
+pub fn report(sums: [Sum], trials: [Trial], take glossary: Glossary? = none) -> List<Text> {
   // Its last paragraph names every accepted candidate, and no other.
   spec fitting = trials.filter(trial => trial.is_accepted)
   claim if fitting.size > 0 {
@@ -91,15 +95,13 @@ pub fn report(sums: [Sum], trials: [Trial], take words: Glossary? = none) -> Lis
     result.last_items(2) == ["", "Nothing fits every total."]
   }
 
-  var lines = List<Text>()
+  var lines = List<Text>(), paragraph = Paragraph { glossary }
   for done, trial in trials {
     invariant done == 0 or lines.last() == ""
 
     lines.push("{name_of(trial)}: {if trial.is_accepted { "fits" } else { "doesn't fit" }}")
-    for at, sum in sums {
-      lines.append(describe(sum, trial.findings[at], trial.candidate, edit words))
-    }
-
+    paragraph.candidate = trial.candidate
+    for at, sum in sums { lines.append(paragraph.describe(sum, trial.findings[at])) }
     lines.push("")
   }
 
