@@ -254,7 +254,7 @@ table phrase_for(amount: Int, heap: Int) -> Str? {
 // What --words should make of a line of the plain report.
 fn with_phrases(line: Str, heap: Int) -> Text {
   (name, some(outcome)) = line.cut_text(": adds up to ") else return line
-  words = outcome.words().map(word => {
+  pieces = outcome.words().map(word => {
     figures = word.trim_suffix(",")
     if figures.to_int() is some(amount) and phrase_for(amount, heap) is some(phrase) {
       word.replace(figures, "{figures} ({phrase})")
@@ -263,7 +263,7 @@ fn with_phrases(line: Str, heap: Int) -> Text {
     }
   })
 
-  "{name}: adds up to {words.join(" ")}"
+  "{name}: adds up to {pieces.join(" ")}"
 }
 
 // Returns whether the scribe's meaning was accepted.

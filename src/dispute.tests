@@ -100,8 +100,8 @@ test "whether figures are a plain number is decided for each candidate by itself
   )
   (total, expected) =
     each(("hundred and 10", [true, true]), ("110.0", [true, false]), ("130.0", [false, true]))
-  lists = accounts.parse("text", "[a]\n110\ntotal: {total}").read(system)
-  expect trials(system, lists).map(trial => trial.is_accepted) == expected
+  sums = accounts.parse("text", "[a]\n110\ntotal: {total}").read(system)
+  expect trials(system, sums).map(trial => trial.is_accepted) == expected
 }
 
 expect accepted("let gross = 144 or 156\n{needs_120}") fails Mistake {

@@ -217,10 +217,10 @@ fn Builder.parse_word(edit self, line: Line) -> Word {
   equation = Equation(line)
   spellings = parse_spellings(equation)
   has_or = equation.right.has_or()
-  if @words.clash(line.number, spellings, is_disputed: has_or) is some(clash) {
+  if @words.conflict(line.number, spellings, is_disputed: has_or) is some(conflict) {
     fail line.mistake(
-      "\"{clash.spelling}\" is also defined on line {clash.other_line}, but a word with \"or\" can "
-        + "have only one line. Put any second spellings on that line, after \"|\""
+      "\"{conflict.spelling}\" is also defined on line {conflict.other_line}, but a word with "
+        + `"or" can have only one line. Put any second spellings on that line, after "|"`
     )
   }
 
@@ -336,12 +336,13 @@ fn Builder.check_redefinitions(self, redefinitions: [Redefinition]) {
     spelled = @words.spelled(each.key)
     word = spelled.first() else fail line.mistake("the system has no word \"{each.key}\"")
     name = word.spellings[0].text
-    if @words.clash(word.line, word.spellings, is_disputed: true) is some(clash) {
+    if @words.conflict(word.line, word.spellings, is_disputed: true) is some(conflict) {
       fail line.mistake(
         if spelled.size > 1 {
           "the system defines \"{each.key}\" more than once"
         } else {
-          "\"{name}\" can't be disputed, since the system defines \"{clash.spelling}\" more than once"
+          "\"{name}\" can't be disputed, since the system defines "
+            + "\"{conflict.spelling}\" more than once"
         }
       )
     }
@@ -352,14 +353,20 @@ fn Builder.check_redefinitions(self, redefinitions: [Redefinition]) {
   }
 }
 
-// `lets` replace the values of the system's words, and `overrides` replace those in turn.
-pub fn parse(file_name: Str, contents: Str, lets: [Line] = [], overrides: [Line] = []) -> Grammar {
+// A text's `let` lines replace the values of the system's words, and `overrides`, which come from
+// --let, replace those in turn.
+pub fn parse(
+  file_name: Str,
+  contents: Str,
+  text_lets: [Line] = [],
+  overrides: [Line] = [],
+) -> Grammar {
   outline = source.outline(file_name, contents, :system)
   if outline.preamble is [line, ..] { fail line.mistake("expected a heading such as [digit]") }
-  var builder = Builder { redefinitions: (lets + overrides).map(line => Redefinition(line)) }
+  var builder = Builder { redefinitions: (text_lets + overrides).map(line => Redefinition(line)) }
   for section in outline.sections { builder.add_class(section) }
-  builder.check_redefinitions(builder.redefinitions[..lets.size])
-  builder.check_redefinitions(builder.redefinitions[lets.size..])
+  builder.check_redefinitions(builder.redefinitions[..text_lets.size])
+  builder.check_redefinitions(builder.redefinitions[text_lets.size..])
   start = builder.find_class("number")
     else fail Mistake { place: file_name, message: "there's no [number] class for whole phrases" }
 

@@ -7,8 +7,8 @@ fn last_senses(lines: Str) -> List<Text> {
   word.senses.map(sense => "{sense.amount} ({sense.usage})")
 }
 
-fn complaint(contents: Str, lets: [Line] = []) -> Text {
-  _ = parse("f", contents, lets) catch mistake { return "{mistake.place}: {mistake.message}" }
+fn complaint(contents: Str, text_lets: [Line] = []) -> Text {
+  _ = parse("f", contents, text_lets) catch mistake { return "{mistake.place}: {mistake.message}" }
   "accepted"
 }
 

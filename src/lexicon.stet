@@ -16,15 +16,15 @@ pub fn Lexicon.spelled(self, key: Str) -> [Frozen<Word>] {
   if @by_spelling.get(key) is some(words) { words } else { [] }
 }
 
-pub data Clash { spelling: Text, other_line: Int }
+pub data Conflict { spelling: Text, other_line: Int }
 
 // A disputed word shares no spelling. The other word would keep its own value, so that spelling
 // could mean two things at once. Returns the first that breaks this rule, of the word on this line.
-pub fn Lexicon.clash(self, line: Int, spellings: [Spelling], is_disputed: Bool) -> Clash? {
+pub fn Lexicon.conflict(self, line: Int, spellings: [Spelling], is_disputed: Bool) -> Conflict? {
   for spelling in spellings {
     other = @spelled(spelling.key).first_where(word => word.line != line) else continue
     if is_disputed or other.has_or {
-      return Clash { spelling: spelling.text, other_line: other.line }
+      return Conflict { spelling: spelling.text, other_line: other.line }
     }
   }
 

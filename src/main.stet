@@ -18,27 +18,29 @@ import ./writer
 
 // Reads and builds number phrases in the counting system that a file describes.
 data Options {
-  lets: List<Text>,  // give a word other values, as in "hundred = 100 or 6 score"
-  in_words: Bool,    // with test, give each amount in the system's own words too
+  overrides: List<Text>,  // give a word other values, as in "hundred = 100 or 6 score"
+  in_words: Bool,         // with test, give each amount in the system's own words too
   command: Command,
 } where not in_words or command is :test(_, _), "--words can be used only with test"
 
 type Command =
-  | read(system: cli.File, phrase: Words)  // list every reading of a phrase
-  | draw(system: cli.File, phrase: Words)  // draw the structure of every reading
+  | read(system: cli.File, phrase: Arguments)  // list every reading of a phrase
+  | draw(system: cli.File, phrase: Arguments)  // draw the structure of every reading
   // build a phrase for a number such as 78 or 2 1/2
-  | say(system: cli.File, number: Words, Wording)
-  | convert(from: cli.File, to: cli.File, phrase: Words, Wording)  // put a phrase in another system
+  | say(system: cli.File, number: Arguments, Wording)
+  // put a phrase in another system
+  | convert(from: cli.File, to: cli.File, phrase: Arguments, Wording)
   | test(system: cli.File, text: cli.File)  // find the meanings that make a text's totals come out
 
 data Wording {
   count: writer.Count = 1,  // how many phrases to give
 }
 
-type Words = List<Text> where it.size > 0
+// A phrase or a number, which the shell may have cut at its spaces.
+type Arguments = List<Text> where it.size > 0
 
 Options is cli.Cli {
-  lets as "--let DEFINITION", in_words as "--words", command as "COMMAND"
+  overrides as "--let DEFINITION", in_words as "--words", command as "COMMAND"
 }
 
 Wording is cli.Cli { count as "-n --count N" }
@@ -46,18 +48,18 @@ Wording is cli.Cli { count as "-n --count N" }
 // The question was well formed, but the system has no answer to it.
 type Unanswerable { message: Text }
 
-fn load_system(file: cli.File, lets: [Line], text_lets: [Line] = []) -> Grammar {
-  grammar_file.parse(file.text(), io.read_text(file.path()), text_lets, overrides: lets)
+fn load_system(file: cli.File, text_lets: [Line], overrides: [Line]) -> Grammar {
+  grammar_file.parse(file.text(), io.read_text(file.path()), text_lets, overrides)
 }
 
-fn readings_of(counting: Grammar, words: Words) -> List<Frozen<Reading>> {
+fn readings_of(counting: Grammar, arguments: Arguments) -> List<Frozen<Reading>> {
   claim if succeeds {
     any reader.analyze(read_in, typed) returned found {
-      read_in == counting and typed == words.join(" ") and result == found.readings
+      read_in == counting and typed == arguments.join(" ") and result == found.readings
     }
   }
 
-  phrase = words.join(" ")
+  phrase = arguments.join(" ")
   analysis = reader.analyze(counting, phrase)
   if analysis.readings.is_empty() { fail Unanswerable { message: analysis.complaint(phrase) } }
   analysis.readings
@@ -76,16 +78,16 @@ fn list(readings: [Frozen<Reading>]) {
   print(readings.map(each => drawing.summary(each)))
 }
 
-fn say(counting: Grammar, words: Words, count: writer.Count) {
+fn say(counting: Grammar, arguments: Arguments, count: writer.Count) {
   claim if succeeds {
     any drawing.phrases(found) returned lines {
-      fraction.parse(words.join(" ")) is some(asked)
+      fraction.parse(arguments.join(" ")) is some(asked)
         and writer.phrases(counting, asked, count) returned found
         and print(lines) called
     }
   }
 
-  figures = words.join(" ")
+  figures = arguments.join(" ")
   number = fraction.parse(figures) else fail Mistake {
     place: figures,
     message: "expected a number from 0 up, such as 78, 2.5 or 2 1/2",
@@ -126,7 +128,12 @@ fn convert(readings: [Frozen<Reading>], target: Grammar, count: writer.Count) {
 }
 
 // Returns whether any candidate was accepted.
-fn test_text(system_file: cli.File, text_file: cli.File, lets: [Line], in_words: Bool) -> Bool {
+fn test_text(
+  system_file: cli.File,
+  text_file: cli.File,
+  overrides: [Line],
+  in_words: Bool,
+) -> Bool {
   // The whole file is parsed, all of its lists are tried, and all the trials are reported.
   claim before accounts.parse(_, contents) { io.read_text(text_file.path(), _) returned contents }
   claim before dispute.trials(tried_in, tried) {
@@ -142,7 +149,7 @@ fn test_text(system_file: cli.File, text_file: cli.File, lets: [Line], in_words:
   }
 
   document = accounts.parse(text_file.text(), io.read_text(text_file.path()))
-  counting = load_system(system_file, lets, text_lets: document.lets)
+  counting = load_system(system_file, document.lets, overrides)
   sums = document.read(counting)
   trials = dispute.trials(counting, sums)
   print(verdict.report(sums, trials, if in_words { Glossary(counting) } else { none }))
@@ -169,14 +176,19 @@ fn run(options: Options) -> u8 {
     }
   }
 
-  lets = options.lets.map(text => Line { place: "--let", number: 0, text })
+  overrides = options.overrides.map(text => Line { place: "--let", number: 0, text })
   match options.command {
-    :read(file, words) => list(readings_of(load_system(file, lets), words))
-    :draw(file, words) => print(drawing.trees(readings_of(load_system(file, lets), words)))
-    :say(file, words, wording) => say(load_system(file, lets), words, wording.count)
-    :convert(from, to, words, wording) =>
-      convert(readings_of(load_system(from, lets), words), load_system(to, []), wording.count)
-    :test(file, text) => if not test_text(file, text, lets, options.in_words) { return 1 }
+    :read(file, arguments) => list(readings_of(load_system(file, [], overrides), arguments))
+    :draw(file, arguments) =>
+      print(drawing.trees(readings_of(load_system(file, [], overrides), arguments)))
+    :say(file, arguments, wording) =>
+      say(load_system(file, [], overrides), arguments, wording.count)
+    :convert(from, to, arguments, wording) => convert(
+      readings_of(load_system(from, [], overrides), arguments),
+      load_system(to, [], []),
+      wording.count,
+    )
+    :test(file, text) => if not test_text(file, text, overrides, options.in_words) { return 1 }
   }
 
   0

@@ -411,8 +411,8 @@ test "each kind of rule and of disputed word is judged as in the model" {
 
 // What test prints for the list, and what read and draw print for each of its phrases.
 fn printed(system: Grammar, list: ModelList) -> List<Text> {
-  lists = accounts.parse("text", list.text()).read(system)
-  var lines = verdict.report(lists, dispute.trials(system, lists))
+  sums = accounts.parse("text", list.text()).read(system)
+  var lines = verdict.report(sums, dispute.trials(system, sums))
   for phrase in list.entries + [list.total] {
     readings = reader.analyze(system, phrase).readings
     lines.append(readings.map(each => drawing.summary(each)) + drawing.trees(readings))
@@ -443,7 +443,7 @@ fn can_mean(phrase: Str, value: F64, spoken: [Utterance]) -> Bool {
 
 fn check_glossary(generated: System) {
   system = generated.load()
-  var words = Glossary(system)
+  var glossary = Glossary(system)
   var values = generated.readings().map(each => each.utterance.value)
   values.sort_by(value => value)
   values.dedup()
@@ -456,7 +456,7 @@ fn check_glossary(generated: System) {
       else panic("a candidate has a dialect")
     spoken = generated.utterances(dialect)
     for value in spread(values, 10) {
-      phrase = words.phrase(exact(value), candidate)
+      phrase = glossary.phrase(exact(value), candidate)
       if phrase is some(text) {
         expect can_mean(text, value, spoken)
       } else {

@@ -53,74 +53,83 @@ pub spec fn are_drawn_from(values: [Fraction], entries: [Choices]) -> Bool {
 // first value to another.
 type Change { origin: Size, entry: Size, pick: Size }
 
-type Sums = Map<Fraction, Change?>
+// Each value that the entries can add up to, and how it was first reached.
+type Reachable = Map<Fraction, Change?>
 
 // Adds the sums that one more value of an entry makes from the first `count`.
-fn add_pick(edit sums: Sums, count: Size, entries: [Choices], entry: Size, pick: Size) {
-  proved require entry < entries.size, pick < entries[entry].size, count <= sums.size
-  proved require is_traceable(sums, entries, entry + 1)
-  proved require every at in 0..count { entries_used(sums.values()[at]) <= entry }
+fn add_pick(edit reachable: Reachable, count: Size, entries: [Choices], entry: Size, pick: Size) {
+  proved require entry < entries.size, pick < entries[entry].size, count <= reachable.size
+  proved require is_traceable(reachable, entries, entry + 1)
+  proved require every at in 0..count { entries_used(reachable.values()[at]) <= entry }
   spec gained = gain(entries, entry, entries[entry][pick])
-  claim is_traceable(sums, entries, entry + 1)
-  claim (old sums).keys().is_prefix_of(sums.keys())
-    and (old sums).values().is_prefix_of(sums.values())
+  claim is_traceable(reachable, entries, entry + 1)
+  claim (old reachable).keys().is_prefix_of(reachable.keys())
+    and (old reachable).values().is_prefix_of(reachable.values())
   claim every at in 0..count {
-    has_count(sums.keys(), entries, grid_of(entries).count((old sums).keys()[at]) + gained)
+    has_count(
+      reachable.keys(),
+      entries,
+      grid_of(entries).count((old reachable).keys()[at]) + gained,
+    )
   }
 
   difference = entries[entry][pick].minus(entries[entry][0])
   proof grid.has_difference(grid_of(entries), entries[entry][pick], entries[entry][0], difference)
   for origin in 0..count {
-    invariant is_traceable(sums, entries, entry + 1)
-    invariant (old sums).keys().is_prefix_of(sums.keys())
-      and (old sums).values().is_prefix_of(sums.values())
+    invariant is_traceable(reachable, entries, entry + 1)
+    invariant (old reachable).keys().is_prefix_of(reachable.keys())
+      and (old reachable).values().is_prefix_of(reachable.values())
 
-    sum = sums.key_at(origin).plus(difference)
-    proof grid.has_sum(grid_of(entries), sums.keys()[origin], difference, sum)
-    add_if_new(edit sums, sum, Change { origin, entry, pick })
+    sum = reachable.key_at(origin).plus(difference)
+    proof grid.has_sum(grid_of(entries), reachable.keys()[origin], difference, sum)
+    add_if_new(edit reachable, sum, Change { origin, entry, pick })
   }
 }
 
-fn add_if_new(edit sums: Sums, sum: Fraction, change: Change) {
-  claim if (old sums).keys().has(sum) {
-    identical(sums, old sums)
+fn add_if_new(edit reachable: Reachable, sum: Fraction, change: Change) {
+  claim if (old reachable).keys().has(sum) {
+    identical(reachable, old reachable)
   } else {
-    sums.keys() == (old sums).keys() + [sum]
-      and sums.values() == (old sums).values() + [some(change)]
+    reachable.keys() == (old reachable).keys() + [sum]
+      and reachable.values() == (old reachable).values() + [some(change)]
   }
 
-  _ = sums.position_or_insert(sum, change)
+  _ = reachable.position_or_insert(sum, change)
 }
 
 // Every sum that the entries can make. Each is kept once, so the work grows with the number of
 // different sums, and not with the number of combinations.
-fn reachable_sums(entries: [Choices]) -> Sums {
+fn reachable_sums(entries: [Choices]) -> Reachable {
   claim is_traceable(result, entries, entries.size)
     and is_complete(result.keys(), entries, entries.size)
 
-  var sums = Sums()
-  sums[first_sum(entries)] = none
+  var reachable = Reachable()
+  reachable[first_sum(entries)] = none
   for entry, choices in entries {
     // The sums are just those that the earlier entries' choices can make.
-    invariant is_complete(sums.keys(), entries, entry)
-    invariant is_traceable(sums, entries, entry)
+    invariant is_complete(reachable.keys(), entries, entry)
+    invariant is_traceable(reachable, entries, entry)
 
-    spec earlier = sums
-    count = sums.size
+    spec earlier = reachable
+    count = reachable.size
     for pick in 1..choices.size {
-      invariant earlier.keys().is_prefix_of(sums.keys())
-        and earlier.values().is_prefix_of(sums.values())
+      invariant earlier.keys().is_prefix_of(reachable.keys())
+        and earlier.values().is_prefix_of(reachable.values())
       invariant every value in choices[..pick] {
         every sum in earlier.keys() {
-          has_count(sums.keys(), entries, grid_of(entries).count(sum) + gain(entries, entry, value))
+          has_count(
+            reachable.keys(),
+            entries,
+            grid_of(entries).count(sum) + gain(entries, entry, value),
+          )
         }
       }
 
-      add_pick(edit sums, count, entries, entry, pick)
+      add_pick(edit reachable, count, entries, entry, pick)
     }
   }
 
-  sums
+  reachable
 }
 
 fn first_sum(entries: [Choices]) -> Fraction {
@@ -143,33 +152,33 @@ fn first_sum(entries: [Choices]) -> Fraction {
 // How near the sums come to one value of the total, and the position of the first that does.
 type Approach { total: Fraction, position: Size, gap: Fraction }
 
-spec fn has_sum_at(sums: Sums, total: Fraction) -> Bool {
+spec fn has_sum_at(reachable: Reachable, total: Fraction) -> Bool {
   opaque
 
-  any sum in sums.keys() { sum.is_exactly(total.ratio()) }
+  any sum in reachable.keys() { sum.is_exactly(total.ratio()) }
 }
 
 // Whether the gap is zero just when some sum is the total, and then it's the one at this position.
-spec fn Approach.is_among(self, sums: Sums) -> Bool {
-  @position < sums.size
+spec fn Approach.is_among(self, reachable: Reachable) -> Bool {
+  @position < reachable.size
     and @gap.top() >= 0
-    and @gap.is_zero() == has_sum_at(sums, @total)
-    and @gap.is_zero() == sums.keys()[@position].is_exactly(@total.ratio())
+    and @gap.is_zero() == has_sum_at(reachable, @total)
+    and @gap.is_zero() == reachable.keys()[@position].is_exactly(@total.ratio())
 }
 
-fn nearest_sum(sums: Sums, total: Fraction) -> Approach {
-  require sums.size > 0
-  claim result.total == total and result.is_among(sums)
+fn nearest_sum(reachable: Reachable, total: Fraction) -> Approach {
+  require reachable.size > 0
+  claim result.total == total and result.is_among(reachable)
 
-  var position: Size = 0, least_gap = sums.key_at(0).distance(total)
-  for at in 1..sums.size {
-    invariant position < sums.size and least_gap.top() >= 0
-    invariant least_gap.is_zero() == sums.keys()[position].is_exactly(total.ratio())
+  var position: Size = 0, least_gap = reachable.key_at(0).distance(total)
+  for at in 1..reachable.size {
+    invariant position < reachable.size and least_gap.top() >= 0
+    invariant least_gap.is_zero() == reachable.keys()[position].is_exactly(total.ratio())
     invariant least_gap.is_zero()
-      or every sum in sums.keys()[..at] { not sum.is_exactly(total.ratio()) }
+      or every sum in reachable.keys()[..at] { not sum.is_exactly(total.ratio()) }
 
     if least_gap.is_zero() { break }
-    gap = sums.key_at(at).distance(total)
+    gap = reachable.key_at(at).distance(total)
     proof zero_is_least(gap, least_gap)
     if gap.is_below(least_gap) { (position, least_gap) = (at, gap) }
   }
@@ -178,33 +187,33 @@ fn nearest_sum(sums: Sums, total: Fraction) -> Approach {
 }
 
 // Returns an approach for each of the totals that are nearest to a sum.
-fn nearest_totals(sums: Sums, totals: Choices, needs_each: Bool) -> List<Approach> {
-  require sums.size > 0
+fn nearest_totals(reachable: Reachable, totals: Choices, needs_each: Bool) -> List<Approach> {
+  require reachable.size > 0
   claim result.size > 0
-  claim every each in result { each.is_among(sums) and totals.has(each.total) }
+  claim every each in result { each.is_among(reachable) and totals.has(each.total) }
   claim every total in totals {
-    if has_sum_at(sums, total) {
+    if has_sum_at(reachable, total) {
       result.all(each => each.gap.is_zero())
         and (not needs_each or result.any(each => each.total == total))
     }
   }
 
-  var nearest: List<Approach> = [nearest_sum(sums, totals[0])]
+  var nearest: List<Approach> = [nearest_sum(reachable, totals[0])]
   for at, total in totals {
     invariant nearest.size > 0
-    invariant every each in nearest { each.is_among(sums) and totals.has(each.total) }
+    invariant every each in nearest { each.is_among(reachable) and totals.has(each.total) }
     invariant every each in nearest { each.gap.is_zero() == nearest[0].gap.is_zero() }
     invariant every earlier in totals[..at] {
-      if has_sum_at(sums, earlier) { nearest[0].gap.is_zero() }
+      if has_sum_at(reachable, earlier) { nearest[0].gap.is_zero() }
     }
 
     invariant every earlier in totals[..at] {
-      if has_sum_at(sums, earlier) { nearest.any(each => each.total == earlier) }
+      if has_sum_at(reachable, earlier) { nearest.any(each => each.total == earlier) }
     }
 
     if nearest[0].gap.is_zero() and not needs_each { break }
     if nearest.any(each => each.total == total) { continue }
-    approach = nearest_sum(sums, total)
+    approach = nearest_sum(reachable, total)
     prove if approach.gap.is_zero() { not nearest[0].gap.is_below(approach.gap) }
     prove if nearest[0].gap.is_zero() { not approach.gap.is_below(nearest[0].gap) }
     if nearest[0].gap.is_below(approach.gap) { continue }
@@ -216,20 +225,20 @@ fn nearest_totals(sums: Sums, totals: Choices, needs_each: Bool) -> List<Approac
 }
 
 // Returns a value for each entry, such that they make the sum at this position.
-fn trace_back(sums: Sums, position: Size, entries: [Choices]) -> List<Fraction> {
-  proved require position < sums.size, is_traceable(sums, entries, entries.size)
+fn trace_back(reachable: Reachable, position: Size, entries: [Choices]) -> List<Fraction> {
+  proved require position < reachable.size, is_traceable(reachable, entries, entries.size)
   spec common = grid_of(entries)
   claim are_drawn_from(result, entries)
-  claim common.count_all(result) == common.count(sums.keys()[position])
+  claim common.count_all(result) == common.count(reachable.keys()[position])
 
   var values = entries.map(choices => choices[0]), at = position
-  while sums.value_at(at) is some(change) {
+  while reachable.value_at(at) is some(change) {
     invariant every entry in 0..entries.size {
-      entry >= entries_used(sums.values()[at]) or values[entry] == entries[entry][0]
+      entry >= entries_used(reachable.values()[at]) or values[entry] == entries[entry][0]
     }
 
     invariant common.count_all(values) - count_with(entries, [])
-      == common.count(sums.keys()[position]) - common.count(sums.keys()[at])
+      == common.count(reachable.keys()[position]) - common.count(reachable.keys()[at])
 
     values[change.entry] = entries[change.entry][change.pick]
     at = change.origin
@@ -238,13 +247,17 @@ fn trace_back(sums: Sums, position: Size, entries: [Choices]) -> List<Fraction> 
   values
 }
 
-fn tally_of(approach: Approach, sums: Sums, entries: [Choices]) -> Tally {
-  proved require approach.is_among(sums), is_traceable(sums, entries, entries.size)
+fn tally_of(approach: Approach, reachable: Reachable, entries: [Choices]) -> Tally {
+  proved require approach.is_among(reachable), is_traceable(reachable, entries, entries.size)
   claim are_drawn_from(result.entries, entries) and result.total == approach.total
   claim result.adds_up() == approach.gap.is_zero()
 
-  found = Tally { entries: trace_back(sums, approach.position, entries), total: approach.total }
-  proof adds_up_by_counts(grid_of(entries), found, sums.keys()[approach.position])
+  found = Tally {
+    entries: trace_back(reachable, approach.position, entries),
+    total: approach.total,
+  }
+
+  proof adds_up_by_counts(grid_of(entries), found, reachable.keys()[approach.position])
   found
 }
 
@@ -267,13 +280,15 @@ pub fn closest(entries: [Choices], totals: Choices, needs_each: Bool = true) -> 
     }
   }
 
-  sums = reachable_sums(entries)
-  nearest = nearest_totals(sums, totals, needs_each)
+  reachable = reachable_sums(entries)
+  nearest = nearest_totals(reachable, totals, needs_each)
   prove every other: Tally {
-    if are_drawn_from(other.entries, entries) and other.adds_up() { has_sum_at(sums, other.total) }
+    if are_drawn_from(other.entries, entries) and other.adds_up() {
+      has_sum_at(reachable, other.total)
+    }
   } by {
-    total_is_reached(sums, entries, other)
+    total_is_reached(reachable, entries, other)
   }
 
-  nearest.map(each => tally_of(each, sums, entries))
+  nearest.map(each => tally_of(each, reachable, entries))
 }

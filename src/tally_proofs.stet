@@ -96,22 +96,23 @@ spec fn entries_used(last_change: Change?) -> Int {
 }
 
 // Whether each sum can be traced back to the first, by changes to the first `done` entries.
-spec fn is_traceable(sums: Sums, entries: [Choices], done: Int) -> Bool {
-  every at in 0..sums.size {
-    is_explained(sums.keys(), sums.values(), entries, at)
-      and entries_used(sums.values()[at]) <= done
+spec fn is_traceable(reachable: Reachable, entries: [Choices], done: Int) -> Bool {
+  every at in 0..reachable.size {
+    is_explained(reachable.keys(), reachable.values(), entries, at)
+      and entries_used(reachable.values()[at]) <= done
   }
 }
 
-proof fn total_is_reached(sums: Sums, entries: [Choices], counted: Tally) {
-  require is_traceable(sums, entries, entries.size), is_complete(sums.keys(), entries, entries.size)
+proof fn total_is_reached(reachable: Reachable, entries: [Choices], counted: Tally) {
+  require is_traceable(reachable, entries, entries.size),
+    is_complete(reachable.keys(), entries, entries.size)
   require are_drawn_from(counted.entries, entries), counted.adds_up()
-  claim any sum in sums.keys() { sum.is_exactly(counted.total.ratio()) }
+  claim any sum in reachable.keys() { sum.is_exactly(counted.total.ratio()) }
 
   count_with_is_sum(entries, counted.entries)
   count = count_with(entries, counted.entries)
-  if sums.keys().find_where(sum => grid_of(entries).count(sum) == count) is some(at) {
-    adds_up_by_counts(grid_of(entries), counted, sums.keys()[at])
+  if reachable.keys().find_where(sum => grid_of(entries).count(sum) == count) is some(at) {
+    adds_up_by_counts(grid_of(entries), counted, reachable.keys()[at])
   }
 }
 
