@@ -61,8 +61,9 @@ None.
 - A line with a colon outside all square brackets is never a heading. So "[less]: [Costs]" is an
   entry, and "[Folio 1: cod]" is a heading. A "]" that closes nothing is ordinary text.
 - A colon with no space after it ends a label too, unless it's between digits, as in "2:13:4", or the
-  system spells anything with a colon. A line that can be read with its label ending in two places is
-  a mistake. A hyphen settles it, as in "twa:-hund".
+  system spells anything with a colon. Even in such a system it sets off a role, as in
+  "folio:total: 2". A line that can be read with its label ending in two places is a mistake. A
+  hyphen settles it, as in "twa:-hund".
 - A label is a phrase if it has a reading under any of its words' meanings, once `let` and `--let`
   are applied. It's plain figures if it could be an entry's plain number, as "1340" and "6/8" could.
 - Any of a line's labels can give its role, as in "folio 2: total: 20". A line with two of the roles

@@ -88,6 +88,23 @@ test "test checks a text that has no disputed word" with scenarios {
   })
 }
 
+test "the sample rent roll gives the report that README.md begins with" with scenarios {
+  with_samples(["sterling.txt", "rents.txt"], () => {
+    expect run_command("test sterling.txt rents.txt") == prints("""
+      mark = 120: doesn't fit
+        Michaelmas: adds up to 420, which is 100 short of the stated 520
+
+      mark = 128: doesn't fit
+        Michaelmas: adds up to 440, which is 80 short of the stated 520
+
+      mark = 160: fits
+        Michaelmas: adds up to 520, as stated
+
+      Accepted: mark = 160
+      """)
+  })
+}
+
 test "the sample account gives the report that README.md shows" with scenarios {
   with_samples(["sterling.txt", "manor.txt"], () => {
     expect run_command("test sterling.txt manor.txt") == prints("""
