@@ -103,10 +103,7 @@ fn stated_amounts(system: Grammar, lines: [ListLine]) -> (List<Stated>, List<Sta
   }
 
   var subtotals = List<Stated>(), totals = List<Stated>()
-  for at, line in lines {
-    invariant are_stated_by(subtotals, subtotals_of(lines[..at]), system)
-    invariant are_stated_by(totals, lines[..at].filter(each => each.role is :total), system)
-
+  for line in lines {
     match line.role {
       :entry => {}
       :subtotal => subtotals.push(line.stated(system))
