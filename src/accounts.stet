@@ -1,4 +1,4 @@
-// Parses a text file, which has lists with stated totals. README.md describes the format.
+// Parses a text file, and assembles its lists into sums. README.md describes the format.
 import unicode
 import ./grammar { Grammar }
 import ./ledger { Sum, Term }

@@ -12,7 +12,7 @@ pub fn Spelling.new(text: Str) -> Spelling { Spelling { text, key: letters.key(t
 pub data Word {
   line: Int,
   spellings: List<Spelling>,  // Any of these is read, and the first is written.
-  has_or: Bool,               // Whether its own line does, even if its values came from elsewhere.
+  has_or: Bool,  // Whether its line in the file has "or", even if a `let` replaced that.
   senses: List<Frozen<Reading>>,
   redefined_at: Text?,  // Where its values came from, if it wasn't the system's file.
 }

@@ -20,8 +20,8 @@ pub type Amount =
   | phrase(Entry)
   | name(Text)  // The "[Name]" of a list whose total is carried.
 
-// All that can be told without the system. Only that can say where the amount begins, so the last
-// labels may turn out to be inside it.
+// What can be told from the line alone. It takes the system to tell where the amount begins, so the
+// last labels may turn out to be inside it.
 pub type ListLine {
   pub readonly line: Line,
   pub readonly role: Role,
@@ -67,8 +67,8 @@ fn Label.means_total(self) -> Bool { @key == "total" }
 fn Label.means_subtotal(self) -> Bool { @key is "subtotal" | "sub total" }
 fn Label.means_less(self) -> Bool { letters.first_word(@key) == "less" }
 
-// Whether a phrase may begin after it. In a system that spells something with a colon, as in
-// "twa:-hund", that takes a space. A role doesn't, or "folio:total: 2" would be added up.
+// Whether a phrase may begin after it. That needs a space if the system spells something with a
+// colon, as in "twa:-hund". A role never needs one, or "folio:total: 2" would be added up.
 fn Label.can_be_last(self, system: Grammar) -> Bool { @is_spaced or not system.has_colon() }
 
 fn Label.rest_of(self, text: Str) -> Str {
@@ -218,6 +218,7 @@ fn ListLine.ends_in_name(self, system: Grammar) -> Bool {
     and @possible_phrases(system).all(phrase => @read_phrase(phrase, system) is none)
 }
 
+// An entry's line has either a phrase or a name.
 pub spec fn ListLine.has_phrase(self, entry: Entry, is_deducted: Bool, system: Grammar) -> Bool {
   not @ends_in_name(system) and @has_entry(entry, system) and is_deducted == @deducts(entry.phrase)
 }
